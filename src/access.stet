@@ -1,0 +1,78 @@
+// Who is calling, and which rows they may change. A statement takes each table from one of these
+// functions, and those that can write ask for a caller with the right role.
+
+import error
+import json { Json }
+import keys
+import sql { Row }
+import server/auth
+import server/http { SignedIn }
+import server/tables
+import server/verbs
+
+// ## Callers
+// No role outranks another, so each has a caller's type of its own, and admits that role alone.
+
+pub type Role = mechanic | dispatcher | supervisor | admin
+pub Role is Json
+pub Role is Row
+
+fn other_roles(role: Role) -> List<Str> {
+  Role.all.filter(other => other != role).map(other => other.name)
+}
+
+// Returns the caller's account id, if they have this role.
+fn account_with_role(caller: SignedIn<Text>, role: Role) -> Int {
+  claim if succeeds { caller.role == Int(role) }
+
+  if caller.role != Int(role) {
+    fail error.forbidden("that isn't for your role", "wrong_role")
+  }
+
+  caller.id.to_int() else panic("sign_in gives an account's number")
+}
+
+pub check Admin { pub readonly id: Int }
+
+pub Admin is verbs.Caller<Text> {
+  checks = other_roles(:admin)
+  fn admit(take by: SignedIn<Text>, _given: (), edit _tx: verbs.NoDatabase) -> Admin {
+    Admin { id: account_with_role(by, :admin) }
+  }
+}
+
+// The first migration adds this account.
+const admin_id: Str = "1"
+
+data TokenOwner is Row { id: Int, role: Role }
+
+// The admin's token is a setting. Every other is stored, as its hash.
+pub fn sign_in(request: http.SignInRequest, admin_token: keys.Key) -> auth.SignIn<Text> {
+  proof = auth.verify_key("ADMIN_TOKEN", request.bearer(), admin_token) catch e {
+    return auth.key_unavailable(e)
+  }
+
+  if proof is not none {
+    return auth.by_proof_lookup(proof, _ => :found(copy admin_id, Int(Role.admin)))
+  }
+
+  auth.by_hash(request.bearer(), hash => {
+    owner = Accounts.whole().find_by_token<TokenOwner>("token_hash", hash) else return :unknown
+    :found("{owner.id}", Int(owner.role))
+  })
+}
+
+// ## Tables
+// The depot shares all of its rows. No update may set a column that's listed as `fixed`.
+
+pub type Accounts {}
+
+Accounts is tables.Shared {
+  name = "account"
+  fixed = ["role"]
+}
+
+// The admin's own account is left out, since its only token is the setting.
+pub fn accounts_to_manage(_: Admin) -> sql.Writable<Accounts, sql.Everyone> {
+  Accounts.rows().where("role <> 'admin'")
+}
