@@ -7,6 +7,7 @@ import keys
 import sql { Row }
 import server/auth
 import server/http { SignedIn }
+import server/row_ids
 import server/tables
 import server/verbs
 
@@ -30,6 +31,15 @@ fn account_with_role(caller: SignedIn<Text>, role: Role) -> Int {
   }
 
   caller.id.to_int() else panic("sign_in gives an account's number")
+}
+
+pub check Supervisor { pub readonly id: Int }
+
+pub Supervisor is verbs.Caller<Text> {
+  checks = other_roles(:supervisor)
+  fn admit(take by: SignedIn<Text>, _given: (), edit _tx: verbs.NoDatabase) -> Supervisor {
+    Supervisor { id: account_with_role(by, :supervisor) }
+  }
 }
 
 pub check Admin { pub readonly id: Int }
@@ -76,3 +86,33 @@ Accounts is tables.Shared {
 pub fn accounts_to_manage(_: Admin) -> sql.Writable<Accounts, sql.Everyone> {
   Accounts.rows().where("role <> 'admin'")
 }
+
+pub type Trams {}
+
+Trams is tables.Shared {
+  name = "tram"
+  fixed = ["number"]
+}
+
+pub Trams is row_ids.Table {
+  Key = Int
+  fn column() -> row_ids.Column { Trams.whole().ids_in("id") }
+}
+
+pub fn trams() -> sql.Rows<Trams> { Trams.rows().read_only() }
+pub fn trams_to_add(_: Supervisor) -> sql.Writable<Trams, sql.Everyone> { Trams.rows() }
+
+pub type Positions {}
+
+Positions is tables.Shared {
+  name = "position"
+  fixed = ["tram_id", "name"]
+}
+
+pub Positions is row_ids.Table {
+  Key = Int
+  fn column() -> row_ids.Column { Positions.whole().ids_in("id") }
+}
+
+pub fn positions() -> sql.Rows<Positions> { Positions.rows().read_only() }
+pub fn positions_to_set(_: Supervisor) -> sql.Writable<Positions, sql.Everyone> { Positions.rows() }

@@ -23,5 +23,20 @@ pub Migrations is db.Schema {
         insert into account (name, role) values ('admin', 'admin')
         """,
     ),
+    db.step(
+      "create_tram",
+      """
+        create table tram (id bigserial primary key, number text not null);
+        create unique index tram_by_number on tram (upper(number));
+
+        create table position (
+          id bigserial primary key,
+          tram_id bigint not null references tram,
+          name text not null,
+          kind text not null,
+          is_required boolean not null);
+        create unique index position_by_name on position (tram_id, upper(name))
+        """,
+    ),
   ]
 }

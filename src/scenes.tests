@@ -26,3 +26,20 @@ pub fn add_account(client: TestClient, name: Str, role: Str) -> Reply {
 pub fn hire(name: Str, role: Str) -> TestClient {
   with_token(name, add_account(admin(), name, role).text_at("token"))
 }
+
+// Adds a tram with two positions for motors, "front" and "rear". Only the front one is required.
+pub fn add_tram(supervisor: TestClient, number: Str) -> Reply {
+  supervisor.post(
+    "/trams",
+    """
+      \{"number": "{number}", "positions": [
+        \{"name": "front", "kind": "motor"},
+        \{"name": "rear", "kind": "motor", "is_required": false}]}
+      """,
+  )
+}
+
+// Whether the reply has this status and this code.
+pub fn is_refused(reply: Reply, status: Int, code: Str) -> Bool {
+  reply.status() == status and reply.text_at("code") == code
+}
