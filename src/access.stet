@@ -42,6 +42,15 @@ pub Supervisor is verbs.Caller<Text> {
   }
 }
 
+pub check Mechanic { pub readonly id: Int }
+
+pub Mechanic is verbs.Caller<Text> {
+  checks = other_roles(:mechanic)
+  fn admit(take by: SignedIn<Text>, _given: (), edit _tx: verbs.NoDatabase) -> Mechanic {
+    Mechanic { id: account_with_role(by, :mechanic) }
+  }
+}
+
 pub check Admin { pub readonly id: Int }
 
 pub Admin is verbs.Caller<Text> {
@@ -116,3 +125,18 @@ pub Positions is row_ids.Table {
 
 pub fn positions() -> sql.Rows<Positions> { Positions.rows().read_only() }
 pub fn positions_to_set(_: Supervisor) -> sql.Writable<Positions, sql.Everyone> { Positions.rows() }
+
+pub type Parts {}
+
+Parts is tables.Shared {
+  name = "part"
+  fixed = ["serial"]
+}
+
+pub Parts is row_ids.Table {
+  Key = Int
+  fn column() -> row_ids.Column { Parts.whole().ids_in("id") }
+}
+
+pub fn parts() -> sql.Rows<Parts> { Parts.rows().read_only() }
+pub fn parts_to_add(_: Mechanic) -> sql.Writable<Parts, sql.Everyone> { Parts.rows() }

@@ -38,5 +38,17 @@ pub Migrations is db.Schema {
         create unique index position_by_name on position (tram_id, upper(name))
         """,
     ),
+    db.step(
+      "create_part",
+      """
+        create table part (
+          id bigserial primary key,
+          serial text not null,
+          kind text not null,
+          limit_km numeric(12, 3) not null check (limit_km > 0),
+          prior_km numeric(12, 3) not null check (prior_km >= 0));
+        create unique index part_by_serial on part (upper(serial))
+        """,
+    ),
   ]
 }

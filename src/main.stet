@@ -11,12 +11,14 @@ import server/http
 import ./access
 import ./accounts
 import ./database
+import ./parts
 import ./refusals
 import ./trams
 
 fn add_routes(edit router: http.Router<Text>) {
   accounts.add_routes(edit router)
   trams.add_routes(edit router)
+  parts.add_routes(edit router)
   router.health("/healthz", () => true)
 }
 

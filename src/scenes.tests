@@ -43,3 +43,10 @@ pub fn add_tram(supervisor: TestClient, number: Str) -> Reply {
 pub fn is_refused(reply: Reply, status: Int, code: Str) -> Bool {
   reply.status() == status and reply.text_at("code") == code
 }
+
+pub fn add_motor(mechanic: TestClient, serial: Str, limit_km: Str = "1000") -> Reply {
+  mechanic.post(
+    "/parts",
+    "\{\"serial\": \"{serial}\", \"kind\": \"motor\", \"limit_km\": {limit_km}}",
+  )
+}

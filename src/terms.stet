@@ -2,6 +2,9 @@
 import json { Json }
 import sql { Row }
 
+// A distance in kilometers, exact to the meter.
+pub type Km = Decimal(3)
+
 // A part only goes in a position of its own kind.
 pub type Kind = motor | brake | wheel
 pub Kind is Json
@@ -22,6 +25,11 @@ fn is_label(text: Str) -> Bool {
 // A tram's number, or a position's name.
 pub type Label = Text
   where is_label(it), "must be 1 to 64 letters, digits, or - _ . after the first"
+
+// Makers' serials often have slashes too. In a path, those are sent as %2F.
+pub type Serial = Text
+  where is_label(it.replace("/", "-")),
+    "must be 1 to 64 letters, digits, or - _ . / after the first"
 
 expect is_label("4012") and is_label("Bogie-1.left")
 expect not is_label("") and not is_label("..") and not is_label("4012 ") and not is_label("a/b")
