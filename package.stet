@@ -7,4 +7,6 @@ limits src/main.stet
 
   // One file says which rows a statement can reach. Plain SQL can reach any.
   only src/access may use server/tables
+  only src/fittings may use src/access.fittings_to_rebuild
+  only src/swaps may use src/access.swaps_to_record
   nobody may use db.unchecked

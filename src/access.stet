@@ -140,3 +140,27 @@ pub Parts is row_ids.Table {
 
 pub fn parts() -> sql.Rows<Parts> { Parts.rows().read_only() }
 pub fn parts_to_add(_: Mechanic) -> sql.Writable<Parts, sql.Everyone> { Parts.rows() }
+
+pub type Swaps {}
+
+Swaps is tables.Shared {
+  name = "swap"
+  fixed = [
+    "position_id", "happened_at", "off_part_id", "on_part_id", "is_out_of_order", "recorded_by",
+    "recorded_at",
+  ]
+}
+
+pub Swaps is row_ids.Table {
+  Key = Int
+  fn column() -> row_ids.Column { Swaps.whole().ids_in("id") }
+}
+
+pub fn swaps() -> sql.Rows<Swaps> { Swaps.rows().read_only() }
+pub fn swaps_to_record(_: Mechanic) -> sql.Writable<Swaps, sql.Everyone> { Swaps.rows() }
+
+pub type Fittings {}
+Fittings is tables.Shared { name = "fitting" }
+
+pub fn fittings() -> sql.Rows<Fittings> { Fittings.rows().read_only() }
+pub fn fittings_to_rebuild(_: Mechanic) -> sql.Writable<Fittings, sql.Everyone> { Fittings.rows() }

@@ -50,5 +50,39 @@ pub Migrations is db.Schema {
         create unique index part_by_serial on part (upper(serial))
         """,
     ),
+    db.step(
+      "create_swap",
+      """
+        create table swap (
+          id bigserial primary key,
+          position_id bigint not null references position,
+          happened_at timestamptz not null,
+          off_part_id bigint references part,
+          on_part_id bigint references part,
+          is_out_of_order boolean not null,
+          recorded_by bigint not null references account,
+          recorded_at timestamptz not null,
+          check (off_part_id is not null or on_part_id is not null));
+        create index swap_by_position on swap (position_id, happened_at)
+        """,
+    ),
+    // An id is compared as a range of one number, so that no extension has to be installed.
+    db.step(
+      "create_fitting",
+      """
+        create table fitting (
+          swap_id bigint primary key references swap,
+          position_id bigint not null references position,
+          part_id bigint not null references part,
+          fitted_at timestamptz not null,
+          removed_at timestamptz check (removed_at > fitted_at),
+          constraint part_in_one_position exclude using gist (
+            int8range(part_id, part_id, '[]') with =, tstzrange(fitted_at, removed_at) with &&),
+          constraint position_has_one_part exclude using gist (
+            int8range(position_id, position_id, '[]') with =, tstzrange(fitted_at, removed_at) with &&));
+        create index fitting_by_part on fitting (part_id, fitted_at);
+        create index fitting_by_position on fitting (position_id, removed_at)
+        """,
+    ),
   ]
 }

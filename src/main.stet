@@ -11,6 +11,7 @@ import server/http
 import ./access
 import ./accounts
 import ./database
+import ./swaps
 import ./parts
 import ./refusals
 import ./trams
@@ -19,6 +20,7 @@ fn add_routes(edit router: http.Router<Text>) {
   accounts.add_routes(edit router)
   trams.add_routes(edit router)
   parts.add_routes(edit router)
+  swaps.add_routes(edit router)
   router.health("/healthz", () => true)
 }
 

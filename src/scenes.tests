@@ -1,6 +1,7 @@
 // Helpers for the tests that run the real server beside an empty database, on a simulated network
 // and clock. The clock starts on 2027-03-01, just after 09:00 UTC.
-import json
+import json { Json }
+import time
 import server/db { Schema }
 import server/scenarios { Reply, TestClient, as_user }
 import server/test_db
@@ -50,3 +51,41 @@ pub fn add_motor(mechanic: TestClient, serial: Str, limit_km: Str = "1000") -> R
     "\{\"serial\": \"{serial}\", \"kind\": \"motor\", \"limit_km\": {limit_km}}",
   )
 }
+
+pub data Depot { mechanic: TestClient, dispatcher: TestClient, supervisor: TestClient }
+
+// Has the trams T1 and T2, and the motors A, B and C, which each have a limit of 1,000 km.
+pub fn new_depot() -> Depot {
+  depot = Depot {
+    mechanic: hire("mo", "mechanic"),
+    dispatcher: hire("di", "dispatcher"),
+    supervisor: hire("sue", "supervisor"),
+  }
+
+  for number in ["T1", "T2"] { expect add_tram(depot.supervisor, number).status() == 201 }
+  for serial in ["A", "B", "C"] { expect add_motor(depot.mechanic, serial).status() == 201 }
+  depot
+}
+
+// A time in the month before the scene begins.
+pub fn february(day: Int, hour: Int = 0) -> Moment {
+  (time.Date.of(2027, 2, day) else panic("that's a day in February")).start_of_day() + 1h * hour
+}
+
+pub data SwapSent is Json {
+  tram: Text = "T1",
+  position: Text = "front",
+  off: Text? = none,
+  on: Text? = none,
+  at: Moment? = none,
+  is_out_of_order: Bool = false,
+}
+
+pub fn Depot.swap_all(self, swaps: [SwapSent]) -> Reply {
+  @mechanic.post("/swaps", json.object().put("swaps", swaps).finish())
+}
+
+pub fn Depot.swap(self, swap: SwapSent) -> Reply { @swap_all([swap]) }
+
+// For a swap that has to be accepted. Returns its id.
+pub fn Depot.swapped(self, swap: SwapSent) -> Int { @swap(swap).int_at("swaps.0.id") }

@@ -28,6 +28,17 @@ pub fn find(edit tx: Tx, number: Str) -> Tram {
     else fail refusals.unknown("unknown_tram", `There's no tram {tram}.`, [("tram", number)])
 }
 
+pub fn find_position(edit tx: Tx, number: Str, name: Str) -> Position {
+  tram = find(edit tx, number)
+  tx.one<Position>(
+    "select * from {access.positions()} where tram_id = {tram.id} and upper(name) = upper({name})"
+  )
+    else fail refusals.unknown("unknown_position", `Tram {tram} has no position {position}.`, [
+      ("tram", number),
+      ("position", name),
+    ])
+}
+
 data NewPosition is Json { name: Label, kind: Kind, is_required: Bool = true }
 type NewPositions = List<NewPosition> where 1 <= it.size <= 200, "must have 1 to 200 positions"
 data NewTram is Json { number: Label, positions: NewPositions }

@@ -1,0 +1,94 @@
+// Keeps the table of fittings in step with the swaps, which are the record that it's made from.
+import error
+import sql { Row }
+import server/db { Tx }
+import server/row
+import ./access { Mechanic }
+import ./refusals
+import ./timeline { Conflict, Fitting, Swap }
+
+// Call this in the same transaction as any change to these positions' swaps. It fails with 409 if
+// the swaps now contradict each other, or put a part in two places.
+pub fn rebuild(mechanic: Mechanic, edit tx: Tx, position_ids: Set<Int>) {
+  table = access.fittings_to_rebuild(mechanic)
+  var missing = List<(Int, Fitting)>()
+  for position_id in position_ids {
+    wanted = Set.of(from_swaps(edit tx, position_id))
+    stored = Set.of(tx.all<Fitting>("select * from {table} where position_id = {position_id}"))
+    stale = stored.difference(wanted).map(fitting => fitting.swap_id)
+    tx.execute("delete from {table} where swap_id = any({stale})")
+    for fitting in wanted.difference(stored) { missing.push((position_id, fitting)) }
+  }
+
+  // These wait until every stale fitting has gone, so that two parts can trade places.
+  for (position_id, fitting) in missing { add(mechanic, edit tx, position_id, fitting) }
+}
+
+fn from_swaps(edit tx: Tx, position_id: Int) -> List<Fitting> {
+  swaps = tx.all<Swap>("""
+    select id, happened_at as at, off_part_id as off, on_part_id as on, is_out_of_order
+    from {access.swaps()} where position_id = {position_id} order by happened_at, id
+    """)
+  timeline.fittings(swaps) catch conflict { fail explain(edit tx, position_id, conflict) }
+}
+
+// The database's exclusion constraint decides whether the part is free, so that also holds against
+// a request that's running at the same time.
+fn add(mechanic: Mechanic, edit tx: Tx, position_id: Int, fitting: Fitting) {
+  (fitted_at, removed_at) = (fitting.period.fitted_at, fitting.period.removed_at)
+  added = tx.execute_one<Int>("""
+    insert into {access.fittings_to_rebuild(mechanic)}
+      (swap_id, position_id, part_id, fitted_at, removed_at)
+    values ({fitting.swap_id}, {position_id}, {fitting.part_id}, {fitted_at}, {removed_at})
+    on conflict do nothing returning swap_id
+    """)
+  if added is not none { return }
+
+  elsewhere = row.required(tx.one<Int>("""
+    select position_id from {access.fittings()}
+    where part_id = {fitting.part_id}
+      and tstzrange(fitted_at, removed_at) && tstzrange({fitted_at}, {removed_at})
+    order by fitted_at limit 1
+    """))
+  fail refusals.conflict(
+    "part_elsewhere",
+    `Part {serial} would be in two places, as it's also at {position} on tram {tram}.`,
+    place_names(edit tx, elsewhere) + [("serial", serial_of(edit tx, fitting.part_id))],
+  )
+}
+
+fn explain(edit tx: Tx, position_id: Int, conflict: Conflict) -> error.Error {
+  place = place_names(edit tx, position_id)
+  match conflict {
+    :same_moment(swap) => refusals.conflict(
+      "same_moment",
+      `There would be two swaps at {position} on tram {tram} at {at}.`,
+      place + [("at", "{swap.at}")],
+    )
+    :other_part(swap, some(part_id)) => refusals.conflict(
+      "position_taken",
+      `The swap at {at} would have to take off {serial}, which is at {position} on tram {tram}.`,
+      place + [("at", "{swap.at}"), ("serial", serial_of(edit tx, part_id))],
+    )
+    :other_part(swap, none) => refusals.conflict(
+      "position_empty",
+      `The swap at {at} would have no part to take off at {position} on tram {tram}.`,
+      place + [("at", "{swap.at}")],
+    )
+  }
+}
+
+data Place is Row { number: Text, name: Text }
+
+fn place_names(edit tx: Tx, position_id: Int) -> List<(Text, Text)> {
+  place = row.required(tx.one<Place>("""
+    select tram.number, position.name
+    from {access.positions()} join {access.trams()} on tram.id = position.tram_id
+    where position.id = {position_id}
+    """))
+  [("tram", place.number), ("position", place.name)]
+}
+
+fn serial_of(edit tx: Tx, part_id: Int) -> Text {
+  row.required(tx.one<Text>("select serial from {access.parts()} where id = {part_id}"))
+}

@@ -1,0 +1,115 @@
+// Mechanics record what came off a position, what went on, and when.
+import error
+import json { Json }
+import sql { Row }
+import server/db { Page, Tx }
+import server/http { Created, SignedIn }
+import server/owned
+import server/row
+import server/row_ids { Id }
+import server/verbs { Verbs }
+import ./access { Mechanic, Swaps }
+import ./fittings
+import ./parts
+import ./refusals
+import ./terms { Label, Serial }
+import ./trams { Position }
+
+pub fn add_routes(edit router: http.Router<Text>) {
+  router.change("POST /swaps", record_swaps)
+  router.query("GET /trams/:number/swaps", list_swaps)
+}
+
+data NewSwap is Json {
+  tram: Label,
+  position: Label,
+  off: Serial? = none,
+  on: Serial? = none,
+  at: Moment? = none,  // If it's left out, the swap has just happened.
+  is_out_of_order: Bool = false,
+}
+
+data Swap is Json, Row {
+  id: Id<Swaps>,
+  tram: Text,
+  position: Text,
+  off: Text?,
+  on: Text?,
+  at: Moment,
+  is_out_of_order: Bool,
+  recorded_by: Int,
+  recorded_at: Moment,
+}
+
+type Batch = List<NewSwap> where 1 <= it.size <= 200, "must have 1 to 200 swaps"
+data NewSwaps is Json { swaps: Batch }
+data Recorded is Json { swaps: List<Swap> }
+
+// The swaps are judged together, in any order, and saved all or not at all.
+fn record_swaps(mechanic: Mechanic, edit tx: Tx, new: NewSwaps) -> Created<Recorded> {
+  now = Clock.now().round_down(1ms)
+  var ids = List<Int>(), position_ids = Set<Int>()
+  for swap in new.swaps {
+    position = trams.find_position(edit tx, swap.tram, swap.position)
+    ids.push(insert(mechanic, edit tx, position, swap, now))
+    position_ids.add(position.id.value)
+  }
+
+  fittings.rebuild(mechanic, edit tx, position_ids)
+  Created(Recorded {
+    swaps: tx.all<Swap>("select * from {named_swaps()} where id = any({ids}) order by id"),
+  })
+}
+
+fn insert(mechanic: Mechanic, edit tx: Tx, position: Position, new: NewSwap, now: Moment) -> Int {
+  if new.off is none and new.on is none { fail error.bad_request("a swap needs off, on or both") }
+
+  // So the part that a position's last swap put on is the one that's there now.
+  at = new.at else now
+  if at > now {
+    fail error.bad_request("a swap can't be in the future", "in_the_future")
+  }
+
+  off = part_for(edit tx, position, new.off)
+  on = part_for(edit tx, position, new.on)
+  row.required(tx.execute_one<Int>("""
+    insert into {access.swaps_to_record(mechanic)}
+      (position_id, happened_at, off_part_id, on_part_id, is_out_of_order, recorded_by, recorded_at)
+    values ({position.id}, {at}, {off}, {on}, {new.is_out_of_order}, {mechanic.id}, {now})
+    returning id
+    """))
+}
+
+fn part_for(edit tx: Tx, position: Position, serial: Serial?) -> Int? {
+  part = parts.find(edit tx, try serial)
+  if part.kind != position.kind {
+    fail refusals.conflict("wrong_kind", `Part {serial} isn't of the kind that {position} takes.`, [
+      ("serial", part.serial),
+      ("position", position.name),
+    ])
+  }
+
+  part.id.value
+}
+
+fn named_swaps() -> sql.Rows<Swap> {
+  """
+    select swap.*, swap.happened_at as at, tram.number as tram, position.name as position,
+      removed.serial as off, fitted.serial as on
+    from {access.swaps()}
+      join {access.positions()} on position.id = swap.position_id
+      join {access.trams()} on tram.id = position.tram_id
+      left join {access.parts()} removed on removed.id = swap.off_part_id
+      left join {access.parts()} fitted on fitted.id = swap.on_part_id
+    """
+}
+
+fn list_swaps(
+  _: SignedIn<Text>,
+  edit tx: Tx,
+  number: Label,
+  paging: owned.Wanted<100>,
+) -> Page<Swap> {
+  tram = trams.find(edit tx, number)
+  tx.page<Swap>(named_swaps().where("tram = {tram.number}"), "at desc, id desc", paging.page())
+}

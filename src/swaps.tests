@@ -1,0 +1,85 @@
+import server/scenarios
+import server/test_db
+import ./scenes { SwapSent, february, is_refused, new_depot, with_server }
+
+with scenarios
+
+// Each is a serial, a tram, and the days on which it was fitted and removed.
+fn stored_fittings() -> List<Text> {
+  rows = test_db.rows("""
+    select concat_ws(' ', serial, number, extract(day from fitted_at at time zone 'UTC'),
+      extract(day from removed_at at time zone 'UTC'))
+    from fitting join part on part.id = part_id join position on position.id = position_id
+      join tram on tram.id = tram_id
+    order by fitted_at, serial
+    """)
+  rows.map(found => found[0] else panic("concat_ws is never null"))
+}
+
+test "a swap is listed with who recorded it, and only takes what the depot has" {
+  with_server(() => {
+    depot = new_depot()
+    _ = depot.swapped(SwapSent { tram: "t1", position: "FRONT", on: "a", at: february(1) })
+    listed = depot.dispatcher.get("/trams/T1/swaps")
+    expect listed.contains(
+      `"tram":"T1","position":"front","on":"A","at":"2027-02-01T00:00:00.000Z"`
+    )
+    expect listed.int_at("items.0.recorded_by") == 2
+    expect depot.dispatcher.get("/trams/T2/swaps").int_at("items.size") == 0
+
+    _ = depot.supervisor.put("/trams/T1/positions/axle", `{"kind":"wheel"}`)
+    expect is_refused(depot.swap(SwapSent { position: "axle", on: "B" }), 409, "wrong_kind")
+    expect is_refused(depot.swap(SwapSent { position: "roof", on: "B" }), 404, "unknown_position")
+    expect is_refused(depot.swap(SwapSent { off: "A", on: "Z" }), 404, "unknown_part")
+    expect is_refused(depot.swap(SwapSent { off: "A", at: february(28, 34) }), 400, "in_the_future")
+    expect depot.swap(SwapSent {}).status() == 400
+  })
+}
+
+test "a swap can't put a part in two places, or two parts in one, now or in the past" {
+  with_server(() => {
+    depot = new_depot()
+    _ = depot.swapped(SwapSent { on: "A", at: february(5) })
+    expect depot.swap(SwapSent { tram: "T2", on: "A" }).text_at("error")
+      == "Part A would be in two places, as it's also at front on tram T1."
+    expect is_refused(
+      depot.swap(SwapSent { tram: "T2", on: "A", at: february(1) }),
+      409,
+      "part_elsewhere",
+    )
+    expect is_refused(depot.swap(SwapSent { on: "B" }), 409, "position_taken")
+    expect is_refused(depot.swap(SwapSent { on: "B", at: february(1) }), 409, "position_taken")
+    expect is_refused(depot.swap(SwapSent { off: "B", at: february(1) }), 409, "position_empty")
+    expect is_refused(depot.swap(SwapSent { off: "A", at: february(5) }), 409, "same_moment")
+    expect stored_fittings() == ["A T1 5"]
+  })
+}
+
+test "two parts trade places in one request, and a request is saved whole or not at all" {
+  with_server(() => {
+    depot = new_depot()
+    _ = depot.swapped(SwapSent { on: "A", at: february(1) })
+    _ = depot.swapped(SwapSent { tram: "T2", on: "B", at: february(1) })
+    first = SwapSent { off: "A", on: "B", at: february(2) }
+    second = SwapSent { tram: "T2", off: "B", on: "A", at: february(2) }
+    expect depot.swap_all([first, second, SwapSent { on: "C" }]).status() == 409
+    expect test_db.rows("select id from swap").size == 2
+
+    expect depot.swap_all([first, second]).status() == 201
+    expect stored_fittings() == ["A T1 1 2", "B T2 1 2", "A T2 2", "B T1 2"]
+  })
+}
+
+test "a late swap goes in before one that was entered out of order" {
+  with_server(() => {
+    depot = new_depot()
+    _ = depot.swapped(SwapSent { on: "A", at: february(1) })
+    third = SwapSent { off: "B", on: "C", at: february(9) }
+    expect depot.swap(third).text_at("serial") == "A"
+    _ = depot.swapped(SwapSent { ..third, is_out_of_order: true })
+    expect stored_fittings() == ["A T1 1 9", "C T1 9"]
+
+    _ = depot.swapped(SwapSent { off: "A", on: "B", at: february(4) })
+    expect stored_fittings() == ["A T1 1 4", "B T1 4 9", "C T1 9"]
+  })
+}
