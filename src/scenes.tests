@@ -81,10 +81,11 @@ pub data SwapSent is Json {
   is_out_of_order: Bool = false,
 }
 
-pub fn Depot.swap_all(self, swaps: [SwapSent]) -> Reply {
-  @mechanic.post("/swaps", json.object().put("swaps", swaps).finish())
+pub fn send_swaps(mechanic: TestClient, swaps: [SwapSent]) -> Reply {
+  mechanic.post("/swaps", json.object().put("swaps", swaps).finish())
 }
 
+pub fn Depot.swap_all(self, swaps: [SwapSent]) -> Reply { send_swaps(@mechanic, swaps) }
 pub fn Depot.swap(self, swap: SwapSent) -> Reply { @swap_all([swap]) }
 
 // For a swap that has to be accepted. Returns its id.

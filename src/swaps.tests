@@ -1,6 +1,8 @@
-import server/scenarios
+import tasks
+import server/db
+import server/scenarios { Reply }
 import server/test_db
-import ./scenes { SwapSent, february, is_refused, new_depot, with_server }
+import ./scenes { SwapSent, february, hire, is_refused, new_depot, with_server }
 
 with scenarios
 
@@ -81,5 +83,60 @@ test "a late swap goes in before one that was entered out of order" {
 
     _ = depot.swapped(SwapSent { off: "A", on: "B", at: february(4) })
     expect stored_fittings() == ["A T1 1 4", "B T1 4 9", "C T1 9"]
+  })
+}
+
+// Sends each from a mechanic of its own, all at once, in many orders.
+fn race(swaps: [SwapSent]) -> List<Reply> {
+  mechanics = swaps.map(swap => hire("mechanic at {swap.tram} with {swap.on else ""}", "mechanic"))
+  simulate(only: [], () => tasks.map_index(swaps.size, i => scenes.send_swaps(mechanics[i], [
+    swaps[i],
+  ])))
+}
+
+test "when mechanics fit one part on two trams at once, one of them is refused" {
+  with_server(() => {
+    _ = new_depot()
+    replies = race([SwapSent { on: "A" }, SwapSent { tram: "T2", on: "A" }])
+    expect replies.count(reply => reply.status() == 201) == 1
+    expect replies.count(reply => is_refused(reply, 409, "part_elsewhere")) == 1
+    expect stored_fittings().size == 1
+  })
+}
+
+test "when mechanics fill one position at once, all but one of them are refused" {
+  with_server(() => {
+    _ = new_depot()
+    replies = race([
+      SwapSent { on: "A", at: february(1) },
+      SwapSent { on: "B", at: february(2) },
+      SwapSent { on: "C", at: february(3) },
+    ])
+    expect replies.count(reply => reply.status() == 201) == 1
+    expect replies.count(reply => is_refused(reply, 409, "position_taken")) == 2
+    expect stored_fittings().size == 1
+  })
+}
+
+test "a swap that's sent again with its key is saved once, even if a reply is lost" {
+  with_server(() => {
+    mechanic = new_depot().mechanic.with_header("idempotency-key", "sheet 1")
+    _ = simulate(only: [:lost_reply], () => scenes.send_swaps(mechanic, [SwapSent { on: "A" }]))
+    expect scenes.send_swaps(mechanic, [SwapSent { on: "A" }]).status() == 201
+    expect test_db.rows("select id from swap").size == 1 and stored_fittings().size == 1
+  })
+}
+
+test "the database itself refuses fittings that overlap" {
+  with_server(() => {
+    depot = new_depot()
+    _ = depot.swapped(SwapSent { on: "A" })
+    _ = depot.swapped(SwapSent { position: "rear", on: "B" })
+    with db.Pool = db.new_pool(), db.Db = test_db.of_scene() {
+      expect db.execute("update fitting set part_id = 1") fails e
+        and e.cause is :duplicate("part_in_one_position")
+      expect db.execute("update fitting set position_id = 1") fails e
+        and e.cause is :duplicate("position_has_one_part")
+    }
   })
 }
