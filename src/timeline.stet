@@ -9,6 +9,7 @@ pub data Swap is Row { id: Int, at: Moment, off: Int?, on: Int?, is_out_of_order
 // It includes `fitted_at` and not `removed_at`, so a part can come off one tram and go on another
 // at the same moment. `removed_at` is none while the part is still there.
 pub data Period is Row { fitted_at: Moment, removed_at: Moment? }
+  where if removed_at is some(end) { fitted_at < end }
 
 pub data Fitting is Row { swap_id: Int, part_id: Int, period: Period }
 

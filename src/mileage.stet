@@ -1,0 +1,67 @@
+// How a day's distance is split around a swap: in proportion to time, to the meter.
+import sql { Row }
+import ./terms { Km }
+import ./timeline { Period }
+
+// A day has 25 hours when the clocks go back.
+pub const longest_run = 25h
+
+pub type RunKm = Km where 0 <= it <= 5_000, "must be 0 to 5000"
+
+// The distance that a tram ran in a day, or in a part of one.
+pub data Run is Row { started_at: Moment, ended_at: Moment, km: RunKm }
+  where started_at < ended_at and ended_at - started_at <= longest_run
+
+// Returns what a part earns from a run of its tram's, by being fitted for this period.
+pub fn earned(run: Run, period: Period) -> Km {
+  claim 0 <= result <= run.km
+
+  // It's less than a meter from the exact share.
+  claim -run.micros()
+    < result.units * run.micros() - run.km.units * micros_fitted(run, period)
+    < run.micros()
+
+  // A part earns nothing from a run that it missed, and all of one that it was there for.
+  claim if run.ended_at <= period.fitted_at { result == 0 }
+  claim if period.removed_at is some(end) and end <= run.started_at { result == 0 }
+  claim if period.fitted_at <= run.started_at
+      and run.ended_at <= (period.removed_at else run.ended_at) {
+    result == run.km
+  }
+
+  until = period.removed_at else run.ended_at
+  prove micros_fitted(run, period) == run.micros_by(until) - run.micros_by(period.fitted_at)
+
+  // Rounding these two readings, and not their difference, is what makes the shares add up.
+  Km.units(run.meters_by(until) - run.meters_by(period.fitted_at))
+}
+
+// Between them, the part that came off and the part that went on earn exactly what one part would
+// have if there had been no swap.
+pub proof fn a_swap_loses_no_distance(run: Run, before: Period, after: Period, whole: Period) {
+  require before.removed_at == some(after.fitted_at)
+  require whole.fitted_at == before.fitted_at and whole.removed_at == after.removed_at
+
+  claim earned(run, before) + earned(run, after) == earned(run, whole)
+}
+
+// How far the tram had gone by then, at a steady speed.
+fn Run.meters_by(self, moment: Moment) -> Int {
+  claim 0 <= @km.units * @micros_by(moment) - result * @micros() < @micros()
+
+  if moment <= @started_at { return 0 }
+  if moment >= @ended_at { return @km.units }
+  @km.units * (moment - @started_at).micros() / (@ended_at - @started_at).micros()
+}
+
+spec fn Run.micros_by(self, moment: Moment) -> Int {
+  min(max(moment.micros() - @started_at.micros(), 0), @micros())
+}
+
+spec fn Run.micros(self) -> Int { @ended_at.micros() - @started_at.micros() }
+
+spec fn micros_fitted(run: Run, period: Period) -> Int {
+  start = max(run.started_at.micros(), period.fitted_at.micros())
+  end = min(run.ended_at.micros(), (period.removed_at else run.ended_at).micros())
+  max(end - start, 0)
+}
