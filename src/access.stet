@@ -51,6 +51,15 @@ pub Mechanic is verbs.Caller<Text> {
   }
 }
 
+pub check Dispatcher { pub readonly id: Int }
+
+pub Dispatcher is verbs.Caller<Text> {
+  checks = other_roles(:dispatcher)
+  fn admit(take by: SignedIn<Text>, _given: (), edit _tx: verbs.NoDatabase) -> Dispatcher {
+    Dispatcher { id: account_with_role(by, :dispatcher) }
+  }
+}
+
 pub check Admin { pub readonly id: Int }
 
 pub Admin is verbs.Caller<Text> {
@@ -164,3 +173,18 @@ Fittings is tables.Shared { name = "fitting" }
 
 pub fn fittings() -> sql.Rows<Fittings> { Fittings.rows().read_only() }
 pub fn fittings_to_rebuild(_: Mechanic) -> sql.Writable<Fittings, sql.Everyone> { Fittings.rows() }
+
+pub type Runs {}
+
+Runs is tables.Shared {
+  name = "run"
+  fixed = ["tram_id", "started_at", "ended_at", "km", "recorded_by", "recorded_at"]
+}
+
+pub Runs is row_ids.Table {
+  Key = Int
+  fn column() -> row_ids.Column { Runs.whole().ids_in("id") }
+}
+
+pub fn runs() -> sql.Rows<Runs> { Runs.rows().read_only() }
+pub fn runs_to_log(_: Dispatcher) -> sql.Writable<Runs, sql.Everyone> { Runs.rows() }

@@ -84,5 +84,22 @@ pub Migrations is db.Schema {
         create index fitting_by_position on fitting (position_id, removed_at)
         """,
     ),
+    db.step(
+      "create_run",
+      """
+        create table run (
+          id bigserial primary key,
+          tram_id bigint not null references tram,
+          started_at timestamptz not null,
+          ended_at timestamptz not null,
+          km numeric(7, 3) not null check (km between 0 and 5000),
+          recorded_by bigint not null references account,
+          recorded_at timestamptz not null,
+          check (started_at < ended_at and ended_at - started_at <= interval '25 hours'),
+          constraint runs_never_overlap exclude using gist (
+            int8range(tram_id, tram_id, '[]') with =, tstzrange(started_at, ended_at) with &&));
+        create index run_by_tram on run (tram_id, started_at) include (ended_at, km)
+        """,
+    ),
   ]
 }

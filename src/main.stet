@@ -11,6 +11,7 @@ import server/http
 import ./access
 import ./accounts
 import ./database
+import ./runs
 import ./swaps
 import ./parts
 import ./refusals
@@ -21,6 +22,7 @@ fn add_routes(edit router: http.Router<Text>) {
   trams.add_routes(edit router)
   parts.add_routes(edit router)
   swaps.add_routes(edit router)
+  runs.add_routes(edit router)
   router.health("/healthz", () => true)
 }
 

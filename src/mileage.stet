@@ -10,7 +10,11 @@ pub type RunKm = Km where 0 <= it <= 5_000, "must be 0 to 5000"
 
 // The distance that a tram ran in a day, or in a part of one.
 pub data Run is Row { started_at: Moment, ended_at: Moment, km: RunKm }
-  where started_at < ended_at and ended_at - started_at <= longest_run
+  where fits_in_a_day(started_at, ended_at)
+
+pub fn fits_in_a_day(start: Moment, end: Moment) -> Bool {
+  start < end and end - start <= longest_run
+}
 
 // Returns what a part earns from a run of its tram's, by being fitted for this period.
 pub fn earned(run: Run, period: Period) -> Km {

@@ -7,6 +7,7 @@ import server/scenarios { Reply, TestClient, as_user }
 import server/test_db
 import ./database
 import ./main
+import ./terms { Km }
 
 const admin_token: Str = "the-admins-token-for-tests"
 
@@ -90,3 +91,15 @@ pub fn Depot.swap(self, swap: SwapSent) -> Reply { @swap_all([swap]) }
 
 // For a swap that has to be accepted. Returns its id.
 pub fn Depot.swapped(self, swap: SwapSent) -> Int { @swap(swap).int_at("swaps.0.id") }
+
+pub data RunSent is Json { tram: Text = "T1", started_at: Moment, ended_at: Moment, km: Km }
+
+// A run from 06:00 to 22:00 on that day in February.
+pub fn day_run(day: Int, km: Km, tram: Text = "T1") -> RunSent {
+  RunSent { tram, started_at: february(day, 6), ended_at: february(day, 22), km }
+}
+
+pub fn Depot.log(self, run: RunSent) -> Reply { @dispatcher.post("/runs", json.encode(run)) }
+
+// For a run that has to be accepted. Returns its id.
+pub fn Depot.logged(self, run: RunSent) -> Int { @log(run).int_at("id") }

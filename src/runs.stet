@@ -1,0 +1,67 @@
+// Dispatchers log the distance that each tram ran in a day, with the times that it went out and
+// came in. A day can be logged as several runs, which makes a swap between two of them exact.
+import error
+import json { Json }
+import sql { Row }
+import server/db { Page, Tx }
+import server/http { Created, SignedIn }
+import server/owned
+import server/row_ids { Id }
+import server/verbs { Verbs }
+import ./access { Dispatcher, Runs }
+import ./mileage { RunKm }
+import ./terms { Km, Label }
+import ./trams
+
+pub fn add_routes(edit router: http.Router<Text>) {
+  router.change("POST /runs", log_run)
+  router.query("GET /trams/:number/runs", list_runs)
+}
+
+data NewRun is Json { tram: Label, started_at: Moment, ended_at: Moment, km: RunKm }
+
+data LoggedRun is Json, Row {
+  id: Id<Runs>,
+  started_at: Moment,
+  ended_at: Moment,
+  km: Km,
+  recorded_by: Int,
+  recorded_at: Moment,
+}
+
+// The distance has been run, so it's logged even if the tram wasn't released.
+fn log_run(dispatcher: Dispatcher, edit tx: Tx, new: NewRun) -> Created<LoggedRun> {
+  if not mileage.fits_in_a_day(new.started_at, new.ended_at) {
+    fail error.bad_request("a run has to end after it starts, and within 25 hours", "not_a_day")
+  }
+
+  now = Clock.now()
+  if new.ended_at > now {
+    fail error.bad_request("a run can't end in the future", "in_the_future")
+  }
+
+  tram = trams.find(edit tx, new.tram)
+  logged = tx.execute_one<LoggedRun>("""
+    insert into {access.runs_to_log(dispatcher)}
+      (tram_id, started_at, ended_at, km, recorded_by, recorded_at)
+    values ({tram.id}, {new.started_at}, {new.ended_at}, {new.km}, {dispatcher.id}, {now})
+    on conflict do nothing returning *
+    """)
+    else fail error.conflict("the tram already has a run in those hours", "runs_overlap")
+
+  Created(logged)
+}
+
+fn list_runs(
+  _: SignedIn<Text>,
+  edit tx: Tx,
+  number: Label,
+  paging: owned.Wanted<100>,
+) -> Page<LoggedRun> {
+  tram = trams.find(edit tx, number)
+  tx.page<LoggedRun>(
+    access.runs().where("tram_id = {tram.id}"),
+    "started_at desc, id desc",
+    paging.page(),
+  )
+}
