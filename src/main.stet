@@ -11,6 +11,7 @@ import server/http
 import ./access
 import ./accounts
 import ./database
+import ./totals
 import ./runs
 import ./swaps
 import ./parts
@@ -23,6 +24,7 @@ fn add_routes(edit router: http.Router<Text>) {
   parts.add_routes(edit router)
   swaps.add_routes(edit router)
   runs.add_routes(edit router)
+  totals.add_routes(edit router)
   router.health("/healthz", () => true)
 }
 

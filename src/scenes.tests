@@ -103,3 +103,7 @@ pub fn Depot.log(self, run: RunSent) -> Reply { @dispatcher.post("/runs", json.e
 
 // For a run that has to be accepted. Returns its id.
 pub fn Depot.logged(self, run: RunSent) -> Int { @log(run).int_at("id") }
+
+pub fn Depot.total(self, serial: Str) -> Km {
+  json.decode<Km>(@supervisor.get("/parts/{serial}").json_at("total_km"))
+}

@@ -1,0 +1,112 @@
+// A part's mileage, on every tram that it has been on. No total is stored. Each is added up from
+// the fittings and the runs as they now stand, so a late entry can't leave one stale.
+import json { Json }
+import sql { Row }
+import server/db { Tx }
+import server/http { SignedIn }
+import server/verbs { Verbs }
+import ./access
+import ./mileage { Run }
+import ./parts { Part }
+import ./terms { Kind, Km }
+import ./timeline { Period }
+
+pub fn add_routes(edit router: http.Router<Text>) { router.query("GET /parts/:serial*", show_part) }
+
+// One fitting of a part, and the distance that it has earned there.
+pub data Stint is Row {
+  swap_id: Int,
+  part_id: Int,
+  tram: Text,
+  position: Text,
+  period: Period,
+  km: Km,
+}
+
+data CutRun is Row { swap_id: Int, run: Run }
+
+// Returns every fitting of these parts, earliest first.
+//
+// A part may have thousands of runs, so the database adds up those that it was there for in full.
+// Only a run that was under way when it went on or came off is read, and split.
+pub fn stints(edit tx: Tx, part_ids: [Int]) -> List<Stint> {
+  var found = tx.all<Stint>("""
+    select fitting.swap_id, fitting.part_id, fitting.fitted_at, fitting.removed_at,
+      tram.number as tram, position.name as position,
+      (select coalesce(sum(run.km), 0) from {access.runs()}
+        where run.tram_id = position.tram_id
+          and run.started_at >= fitting.fitted_at
+          and run.started_at < coalesce(fitting.removed_at, 'infinity')
+          and run.ended_at <= coalesce(fitting.removed_at, 'infinity')) as km
+    from {access.fittings()}
+      join {access.positions()} on position.id = fitting.position_id
+      join {access.trams()} on tram.id = position.tram_id
+    where fitting.part_id = any({part_ids})
+    order by fitting.fitted_at
+    """)
+
+  cuts = cut_runs(edit tx, part_ids).group_by(cut => cut.swap_id)
+  for edit stint in found {
+    for cut in cuts.get(stint.swap_id) else continue {
+      stint.km += mileage.earned(cut.run, stint.period)
+    }
+  }
+
+  found
+}
+
+// A run that's cut by both ends of a fitting is only returned once.
+fn cut_runs(edit tx: Tx, part_ids: [Int]) -> List<CutRun> {
+  tx.all<CutRun>("""
+    select distinct fitting.swap_id, cut.started_at, cut.ended_at, cut.km
+    from {access.fittings()}
+      join {access.positions()} on position.id = fitting.position_id
+      cross join lateral (values (fitting.fitted_at), (fitting.removed_at)) edge (moment)
+      cross join lateral (
+        select run.started_at, run.ended_at, run.km from {access.runs()}
+        where run.tram_id = position.tram_id and run.started_at < edge.moment
+        order by run.started_at desc limit 1) cut
+    where fitting.part_id = any({part_ids}) and cut.ended_at > edge.moment
+    """)
+}
+
+// `stints` may have other parts' too.
+pub fn total_km(part: Part, stints: [Stint]) -> Km {
+  part.prior_km + stints.filter(stint => stint.part_id == part.id.value).sum(stint => stint.km)
+}
+
+data StintShown is Json {
+  tram: Text,
+  position: Text,
+  fitted_at: Moment,
+  removed_at: Moment?,
+  km: Km,
+}
+
+data PartShown is Json {
+  serial: Text,
+  kind: Kind,
+  limit_km: Km,
+  prior_km: Km,
+  total_km: Km,
+  fittings: List<StintShown>,
+}
+
+fn show_part(_: SignedIn<Text>, edit tx: Tx, serial: http.WithSlashes) -> PartShown {
+  part = parts.find(edit tx, serial.text)
+  history = stints(edit tx, [part.id.value])
+  PartShown {
+    serial: part.serial,
+    kind: part.kind,
+    limit_km: part.limit_km,
+    prior_km: part.prior_km,
+    total_km: total_km(part, history),
+    fittings: history.map(stint => StintShown {
+      tram: stint.tram,
+      position: stint.position,
+      fitted_at: stint.period.fitted_at,
+      removed_at: stint.period.removed_at,
+      km: stint.km,
+    }),
+  }
+}
