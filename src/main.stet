@@ -11,6 +11,7 @@ import server/http
 import ./access
 import ./accounts
 import ./database
+import ./inspection
 import ./totals
 import ./runs
 import ./swaps
@@ -25,6 +26,7 @@ fn add_routes(edit router: http.Router<Text>) {
   swaps.add_routes(edit router)
   runs.add_routes(edit router)
   totals.add_routes(edit router)
+  inspection.add_routes(edit router)
   router.health("/healthz", () => true)
 }
 
