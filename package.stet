@@ -9,4 +9,5 @@ limits src/main.stet
   only src/access may use server/tables
   only src/fittings may use src/access.fittings_to_rebuild
   only src/swaps may use src/access.swaps_to_record
+  only src/releases may use src/access.releases_to_record
   nobody may use db.unchecked

@@ -188,3 +188,13 @@ pub Runs is row_ids.Table {
 
 pub fn runs() -> sql.Rows<Runs> { Runs.rows().read_only() }
 pub fn runs_to_log(_: Dispatcher) -> sql.Writable<Runs, sql.Everyone> { Runs.rows() }
+
+pub type Releases {}
+
+Releases is tables.Shared {
+  name = "release"
+  fixed = ["tram_id", "released_by", "released_at"]
+}
+
+pub fn releases() -> sql.Rows<Releases> { Releases.rows().read_only() }
+pub fn releases_to_record(_: Supervisor) -> sql.Writable<Releases, sql.Everyone> { Releases.rows() }

@@ -101,5 +101,16 @@ pub Migrations is db.Schema {
         create index run_by_tram on run (tram_id, started_at) include (ended_at, km)
         """,
     ),
+    db.step(
+      "create_release",
+      """
+        create table release (
+          id bigserial primary key,
+          tram_id bigint not null references tram,
+          released_by bigint not null references account,
+          released_at timestamptz not null);
+        create index release_by_tram on release (tram_id, id)
+        """,
+    ),
   ]
 }

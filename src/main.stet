@@ -11,6 +11,7 @@ import server/http
 import ./access
 import ./accounts
 import ./database
+import ./releases
 import ./inspection
 import ./totals
 import ./runs
@@ -27,6 +28,7 @@ fn add_routes(edit router: http.Router<Text>) {
   runs.add_routes(edit router)
   totals.add_routes(edit router)
   inspection.add_routes(edit router)
+  releases.add_routes(edit router)
   router.health("/healthz", () => true)
 }
 

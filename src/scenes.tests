@@ -107,3 +107,7 @@ pub fn Depot.logged(self, run: RunSent) -> Int { @log(run).int_at("id") }
 pub fn Depot.total(self, serial: Str) -> Km {
   json.decode<Km>(@supervisor.get("/parts/{serial}").json_at("total_km"))
 }
+
+pub fn Depot.release(self, tram: Str = "T1") -> Reply {
+  @supervisor.post("/trams/{tram}/releases", "")
+}

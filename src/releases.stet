@@ -1,0 +1,64 @@
+// Supervisors release trams for passenger service.
+import json { Json }
+import sql { Row }
+import server/db { Page, Tx }
+import server/http { SignedIn }
+import server/owned
+import server/row
+import server/verbs { Verbs }
+import ./access { Supervisor }
+import ./fitness { Obstacles }
+import ./inspection
+import ./terms { Label }
+import ./trams { Tram }
+
+pub fn add_routes(edit router: http.Router<Text>) {
+  // A repeat is checked afresh. Sending the first reply again could approve a tram whose part has
+  // expired since.
+  router.change("POST /trams/:number/releases", release, key: :ignored)
+  router.query("GET /trams/:number/releases", list_releases)
+}
+
+data Release is Json, Row { id: Int, released_by: Int, released_at: Moment }
+
+fn release(supervisor: Supervisor, edit tx: Tx, number: Label) -> http.Response {
+  // A release is only saved for a tram that has just been inspected and found fit.
+  claim before save(_, _, released) {
+    last inspection.mounts(tram: released) returned mounts and fitness.is_fit(mounts)
+  }
+
+  tram = trams.find(edit tx, number)
+  obstacles = fitness.obstacles(inspection.mounts(edit tx, tram))
+  if not obstacles.is_empty() { return http.json(409, json.encode(refusal(tram, obstacles))) }
+  http.json(201, json.encode(save(supervisor, edit tx, tram)))
+}
+
+fn save(supervisor: Supervisor, edit tx: Tx, tram: Tram) -> Release {
+  row.required(tx.execute_one<Release>("""
+    insert into {access.releases_to_record(supervisor)} (tram_id, released_by, released_at)
+    values ({tram.id}, {supervisor.id}, {Clock.now()}) returning *
+    """))
+}
+
+data Refusal is Json { error: Text, code: Text, obstacles: Obstacles }
+
+fn refusal(tram: Tram, obstacles: Obstacles) -> Refusal {
+  reasons = obstacles.expired.map(
+    part => "part {part.serial} at {part.position} has used up its life"
+  ) + obstacles.empty_positions.map(position => "{position} is empty")
+  Refusal {
+    error: "Tram {tram.number} can't be released: {reasons.join(", ")}.",
+    code: "not_fit",
+    obstacles,
+  }
+}
+
+fn list_releases(
+  _: SignedIn<Text>,
+  edit tx: Tx,
+  number: Label,
+  paging: owned.Wanted<100>,
+) -> Page<Release> {
+  tram = trams.find(edit tx, number)
+  tx.page<Release>(access.releases().where("tram_id = {tram.id}"), "id desc", paging.page())
+}

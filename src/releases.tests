@@ -1,0 +1,66 @@
+import tasks
+import server/scenarios
+import ./scenes { SwapSent, day_run, february, is_refused, new_depot, with_server }
+
+with scenarios
+
+test "a tram is released until a part has run its last meter, and the refusal names each part" {
+  with_server(() => {
+    depot = new_depot()
+    _ = depot.swapped(SwapSent { on: "A", at: february(1) })
+    _ = depot.swapped(SwapSent { position: "rear", on: "B", at: february(1) })
+    _ = depot.logged(day_run(1, 999.999))
+    expect depot.release().status() == 201
+
+    _ = depot.logged(day_run(2, 0.001))
+    refused = depot.release()
+    expect is_refused(refused, 409, "not_fit")
+    expect refused.text_at("error")
+      == "Tram T1 can't be released: part A at front has used up its life, "
+        + "part B at rear has used up its life."
+    expect refused.json_at("obstacles.expired.0")
+      == `{"position":"front","serial":"A","limit_km":1000.000,"total_km":1000.000,"remaining_km":0.000}`
+
+    listed = depot.dispatcher.get("/trams/T1/releases")
+    expect listed.int_at("items.size") == 1 and listed.int_at("items.0.released_by") == 4
+  })
+}
+
+test "a worn part blocks whichever tram it moves to, and taking it off isn't enough" {
+  with_server(() => {
+    depot = new_depot()
+    _ = depot.swapped(SwapSent { on: "A", at: february(1) })
+    _ = depot.logged(day_run(1, 1_000))
+    _ = depot.swap_all([SwapSent { off: "A" }, SwapSent { tram: "T2", on: "A" }])
+    expect depot.release("T2").text_at("obstacles.expired.0.serial") == "A"
+    expect depot.release().text_at("error") == "Tram T1 can't be released: front is empty."
+
+    _ = depot.swapped(SwapSent { on: "B" })
+    expect depot.release().status() == 201
+  })
+}
+
+test "a repeated key doesn't bring back a release from before the part expired" {
+  with_server(() => {
+    depot = new_depot()
+    supervisor = depot.supervisor.with_header("idempotency-key", "morning")
+    _ = depot.swapped(SwapSent { on: "A", at: february(1) })
+    expect supervisor.post("/trams/T1/releases", "").status() == 201
+    _ = depot.logged(day_run(1, 1_000))
+    expect supervisor.post("/trams/T1/releases", "").status() == 409
+  })
+}
+
+// The tram has an expired part both before the swap and after it, so a release that saw some of
+// each state is the only kind that could pass.
+test "a release that races a swap sees all of it or none of it" {
+  with_server(() => {
+    depot = new_depot()
+    _ = depot.swapped(SwapSent { on: "A", at: february(1) })
+    _ = depot.logged(day_run(1, 1_000))
+    late = SwapSent { off: "A", on: "B", at: february(1, 1) }
+    (swapped, released) =
+      simulate(only: [], () => tasks.all(() => depot.swap(late), () => depot.release()))
+    expect swapped.status() == 201 and is_refused(released, 409, "not_fit")
+  })
+}
