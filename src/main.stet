@@ -11,6 +11,7 @@ import server/http
 import ./access
 import ./accounts
 import ./database
+import ./reports
 import ./releases
 import ./inspection
 import ./totals
@@ -29,6 +30,7 @@ fn add_routes(edit router: http.Router<Text>) {
   totals.add_routes(edit router)
   inspection.add_routes(edit router)
   releases.add_routes(edit router)
+  reports.add_routes(edit router)
   router.health("/healthz", () => true)
 }
 
