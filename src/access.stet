@@ -186,8 +186,13 @@ pub Runs is row_ids.Table {
   fn column() -> row_ids.Column { Runs.whole().ids_in("id") }
 }
 
-pub fn runs() -> sql.Rows<Runs> { Runs.rows().read_only() }
-pub fn runs_to_log(_: Dispatcher) -> sql.Writable<Runs, sql.Everyone> { Runs.rows() }
+// Only the history has the runs that are void, so those can't be counted or changed by mistake.
+pub fn run_history() -> sql.Rows<Runs> { Runs.rows().read_only() }
+pub fn runs() -> sql.Rows<Runs> { run_history().where("voided_at is null") }
+
+pub fn runs_to_log(_: Dispatcher) -> sql.Writable<Runs, sql.Everyone> {
+  Runs.rows().where("voided_at is null")
+}
 
 pub type Releases {}
 

@@ -95,10 +95,17 @@ pub Migrations is db.Schema {
           km numeric(7, 3) not null check (km between 0 and 5000),
           recorded_by bigint not null references account,
           recorded_at timestamptz not null,
+          voided_by bigint references account,
+          voided_at timestamptz,
+          void_reason text,
+          check (num_nulls(voided_by, voided_at, void_reason) in (0, 3)),
           check (started_at < ended_at and ended_at - started_at <= interval '25 hours'),
           constraint runs_never_overlap exclude using gist (
-            int8range(tram_id, tram_id, '[]') with =, tstzrange(started_at, ended_at) with &&));
-        create index run_by_tram on run (tram_id, started_at) include (ended_at, km)
+            int8range(tram_id, tram_id, '[]') with =, tstzrange(started_at, ended_at) with &&)
+            where (voided_at is null));
+        create index run_by_tram on run (tram_id, started_at, id);
+        create index run_to_sum on run (tram_id, started_at) include (ended_at, km)
+          where voided_at is null
         """,
     ),
     db.step(

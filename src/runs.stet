@@ -10,11 +10,13 @@ import server/row_ids { Id }
 import server/verbs { Verbs }
 import ./access { Dispatcher, Runs }
 import ./mileage { RunKm }
-import ./terms { Km, Label }
+import ./refusals
+import ./terms { Km, Label, Reason }
 import ./trams
 
 pub fn add_routes(edit router: http.Router<Text>) {
   router.change("POST /runs", log_run)
+  router.change("POST /runs/:id/correction", correct_run)
   router.query("GET /trams/:number/runs", list_runs)
 }
 
@@ -27,10 +29,17 @@ data LoggedRun is Json, Row {
   km: Km,
   recorded_by: Int,
   recorded_at: Moment,
+  voided_by: Int?,
+  voided_at: Moment?,
+  void_reason: Text?,
+}
+
+fn log_run(dispatcher: Dispatcher, edit tx: Tx, new: NewRun) -> Created<LoggedRun> {
+  Created(insert(dispatcher, edit tx, new))
 }
 
 // The distance has been run, so it's logged even if the tram wasn't released.
-fn log_run(dispatcher: Dispatcher, edit tx: Tx, new: NewRun) -> Created<LoggedRun> {
+fn insert(dispatcher: Dispatcher, edit tx: Tx, new: NewRun) -> LoggedRun {
   if not mileage.fits_in_a_day(new.started_at, new.ended_at) {
     fail error.bad_request("a run has to end after it starts, and within 25 hours", "not_a_day")
   }
@@ -41,15 +50,31 @@ fn log_run(dispatcher: Dispatcher, edit tx: Tx, new: NewRun) -> Created<LoggedRu
   }
 
   tram = trams.find(edit tx, new.tram)
-  logged = tx.execute_one<LoggedRun>("""
+  tx.execute_one<LoggedRun>("""
     insert into {access.runs_to_log(dispatcher)}
       (tram_id, started_at, ended_at, km, recorded_by, recorded_at)
     values ({tram.id}, {new.started_at}, {new.ended_at}, {new.km}, {dispatcher.id}, {now})
     on conflict do nothing returning *
     """)
     else fail error.conflict("the tram already has a run in those hours", "runs_overlap")
+}
 
-  Created(logged)
+data Correction is Json { reason: Reason, replacement: NewRun? = none }
+data Corrected is Json { voided: LoggedRun, replacement: LoggedRun? }
+
+// Both halves are one transaction, so no release sees the tram with the distance missing.
+fn correct_run(dispatcher: Dispatcher, edit tx: Tx, id: Int, correction: Correction) -> Corrected {
+  voided = tx.execute_one<LoggedRun>("""
+    update {access.runs_to_log(dispatcher)}
+    set voided_by = {dispatcher.id}, voided_at = {Clock.now()}, void_reason = {correction.reason}
+    where id = {id} returning *
+    """)
+    else fail refusals.unknown("unknown_run", `There's no run {id}, or it's already void.`, [
+      ("id", "{id}"),
+    ])
+
+  new = correction.replacement else return Corrected { voided, replacement: none }
+  Corrected { voided, replacement: insert(dispatcher, edit tx, new) }
 }
 
 fn list_runs(
@@ -60,7 +85,7 @@ fn list_runs(
 ) -> Page<LoggedRun> {
   tram = trams.find(edit tx, number)
   tx.page<LoggedRun>(
-    access.runs().where("tram_id = {tram.id}"),
+    access.run_history().where("tram_id = {tram.id}"),
     "started_at desc, id desc",
     paging.page(),
   )

@@ -1,6 +1,6 @@
 import tasks
 import server/scenarios
-import ./scenes { RunSent, day_run, february, is_refused, new_depot, with_server }
+import ./scenes { RunSent, SwapSent, day_run, february, is_refused, new_depot, with_server }
 
 with scenarios
 
@@ -47,5 +47,34 @@ test "when a day is logged twice at once, it's saved once" {
     replies = simulate(only: [], () => tasks.map_index(2, _ => depot.log(day_run(1, 100))))
     expect replies.count(reply => reply.status() == 201) == 1
     expect replies.count(reply => is_refused(reply, 409, "runs_overlap")) == 1
+  })
+}
+
+test "a corrected run stops counting, and stays in the history" {
+  with_server(() => {
+    depot = new_depot()
+    _ = depot.swapped(SwapSent { on: "A", at: february(1, 14) })
+    wrong = depot.logged(day_run(1, 1_800))
+    right = depot.correct_run(wrong, day_run(1, 180)).int_at("replacement.id")
+    expect depot.total("A") == 90
+    expect is_refused(depot.correct_run(wrong, none), 404, "unknown_run")
+
+    listed = depot.supervisor.get("/trams/T1/runs")
+    expect listed.json_at("items.1.km") == "1800.000" and listed.int_at("items.1.voided_by") == 3
+    expect listed.text_at("items.1.void_reason") == "a slip"
+
+    expect depot.correct_run(right, none).status() == 200
+    expect depot.total("A") == 0
+  })
+}
+
+test "a correction that's refused leaves the run as it was" {
+  with_server(() => {
+    depot = new_depot()
+    _ = depot.swapped(SwapSent { on: "A", at: february(1) })
+    (first, _) = (depot.logged(day_run(1, 100)), depot.logged(day_run(2, 20)))
+    expect is_refused(depot.correct_run(first, day_run(2, 100)), 409, "runs_overlap")
+    expect depot.dispatcher.post("/runs/{first}/correction", `{"reason":" "}`).status() == 400
+    expect depot.total("A") == 120
   })
 }

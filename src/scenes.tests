@@ -111,3 +111,8 @@ pub fn Depot.total(self, serial: Str) -> Km {
 pub fn Depot.release(self, tram: Str = "T1") -> Reply {
   @supervisor.post("/trams/{tram}/releases", "")
 }
+
+pub fn Depot.correct_run(self, id: Int, replacement: RunSent?) -> Reply {
+  body = json.object().put("reason", "a slip").put("replacement", replacement).finish()
+  @dispatcher.post("/runs/{id}/correction", body)
+}

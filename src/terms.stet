@@ -31,5 +31,9 @@ pub type Serial = Text
   where is_label(it.replace("/", "-")),
     "must be 1 to 64 letters, digits, or - _ . / after the first"
 
+// Why a record was corrected.
+pub type Reason = Text
+  where not it.is_blank() and it.char_count() <= 1000, "must say why, in at most 1000 characters"
+
 expect is_label("4012") and is_label("Bogie-1.left")
 expect not is_label("") and not is_label("..") and not is_label("4012 ") and not is_label("a/b")
