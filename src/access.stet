@@ -165,8 +165,13 @@ pub Swaps is row_ids.Table {
   fn column() -> row_ids.Column { Swaps.whole().ids_in("id") }
 }
 
-pub fn swaps() -> sql.Rows<Swaps> { Swaps.rows().read_only() }
-pub fn swaps_to_record(_: Mechanic) -> sql.Writable<Swaps, sql.Everyone> { Swaps.rows() }
+// Only the history has the swaps that are void, so those can't be counted or changed by mistake.
+pub fn swap_history() -> sql.Rows<Swaps> { Swaps.rows().read_only() }
+pub fn swaps() -> sql.Rows<Swaps> { swap_history().where("voided_at is null") }
+
+pub fn swaps_to_record(_: Mechanic) -> sql.Writable<Swaps, sql.Everyone> {
+  Swaps.rows().where("voided_at is null")
+}
 
 pub type Fittings {}
 Fittings is tables.Shared { name = "fitting" }
@@ -186,7 +191,7 @@ pub Runs is row_ids.Table {
   fn column() -> row_ids.Column { Runs.whole().ids_in("id") }
 }
 
-// Only the history has the runs that are void, so those can't be counted or changed by mistake.
+// As with swaps, only the history has the runs that are void.
 pub fn run_history() -> sql.Rows<Runs> { Runs.rows().read_only() }
 pub fn runs() -> sql.Rows<Runs> { run_history().where("voided_at is null") }
 

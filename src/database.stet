@@ -62,6 +62,10 @@ pub Migrations is db.Schema {
           is_out_of_order boolean not null,
           recorded_by bigint not null references account,
           recorded_at timestamptz not null,
+          voided_by bigint references account,
+          voided_at timestamptz,
+          void_reason text,
+          check (num_nulls(voided_by, voided_at, void_reason) in (0, 3)),
           check (off_part_id is not null or on_part_id is not null));
         create index swap_by_position on swap (position_id, happened_at)
         """,

@@ -92,6 +92,11 @@ pub fn Depot.swap(self, swap: SwapSent) -> Reply { @swap_all([swap]) }
 // For a swap that has to be accepted. Returns its id.
 pub fn Depot.swapped(self, swap: SwapSent) -> Int { @swap(swap).int_at("swaps.0.id") }
 
+pub fn Depot.correct_swaps(self, ids: [Int], replacements: [SwapSent]) -> Reply {
+  body = json.object().put("reason", "a slip").put("void", ids).put("replacements", replacements)
+  @mechanic.post("/swaps/correction", body.finish())
+}
+
 pub data RunSent is Json { tram: Text = "T1", started_at: Moment, ended_at: Moment, km: Km }
 
 // A run from 06:00 to 22:00 on that day in February.

@@ -12,11 +12,12 @@ import ./access { Mechanic, Swaps }
 import ./fittings
 import ./parts
 import ./refusals
-import ./terms { Label, Serial }
+import ./terms { Label, Reason, Serial }
 import ./trams { Position }
 
 pub fn add_routes(edit router: http.Router<Text>) {
   router.change("POST /swaps", record_swaps)
+  router.change("POST /swaps/correction", correct_swaps)
   router.query("GET /trams/:number/swaps", list_swaps)
 }
 
@@ -39,26 +40,67 @@ data Swap is Json, Row {
   is_out_of_order: Bool,
   recorded_by: Int,
   recorded_at: Moment,
+  voided_by: Int?,
+  voided_at: Moment?,
+  void_reason: Text?,
 }
 
-type Batch = List<NewSwap> where 1 <= it.size <= 200, "must have 1 to 200 swaps"
-data NewSwaps is Json { swaps: Batch }
+type Batch = List<NewSwap> where it.size <= 200, "must have at most 200 swaps"
+type NonEmptyBatch = Batch where not it.is_empty(), "can't be empty"
+data NewSwaps is Json { swaps: NonEmptyBatch }
 data Recorded is Json { swaps: List<Swap> }
 
-// The swaps are judged together, in any order, and saved all or not at all.
 fn record_swaps(mechanic: Mechanic, edit tx: Tx, new: NewSwaps) -> Created<Recorded> {
+  Created(Recorded { swaps: record(mechanic, edit tx, new.swaps, also_changed: Set()) })
+}
+
+type SwapIds = List<Int> where 1 <= it.size <= 200, "must have 1 to 200 ids"
+data Correction is Json { reason: Reason, void: SwapIds, replacements: Batch = [] }
+data Corrected is Json { voided: List<Swap>, replacements: List<Swap> }
+
+// It takes several swaps, since some mistakes can't be mended one at a time, as when two serials
+// were written on each other's sheets.
+fn correct_swaps(mechanic: Mechanic, edit tx: Tx, correction: Correction) -> Corrected {
+  // Taking a missing time as now would give the old part all of the distance since the swap.
+  if correction.replacements.any(swap => swap.at is none) {
+    fail error.bad_request("a replacement has to say when it happened", "needs_time")
+  }
+
+  var position_ids = Set<Int>()
+  for id in Set.of(correction.void) {
+    position_id = tx.execute_one<Int>("""
+      update {access.swaps_to_record(mechanic)}
+      set voided_by = {mechanic.id}, voided_at = {Clock.now()}, void_reason = {correction.reason}
+      where id = {id} returning position_id
+      """)
+      else fail refusals.unknown("unknown_swap", `There's no swap {id}, or it's already void.`, [
+        ("id", "{id}"),
+      ])
+    position_ids.add(position_id)
+  }
+
+  replacements = record(mechanic, edit tx, correction.replacements, also_changed: position_ids)
+  Corrected { voided: with_ids(edit tx, correction.void), replacements }
+}
+
+// The swaps are judged together, in any order, and saved all or not at all. `also_changed` has the
+// positions whose swaps this transaction has voided.
+fn record(
+  mechanic: Mechanic,
+  edit tx: Tx,
+  swaps: [NewSwap],
+  take also_changed: Set<Int>,
+) -> List<Swap> {
   now = Clock.now().round_down(1ms)
-  var ids = List<Int>(), position_ids = Set<Int>()
-  for swap in new.swaps {
+  var ids = List<Int>(), position_ids = also_changed
+  for swap in swaps {
     position = trams.find_position(edit tx, swap.tram, swap.position)
     ids.push(insert(mechanic, edit tx, position, swap, now))
     position_ids.add(position.id.value)
   }
 
   fittings.rebuild(mechanic, edit tx, position_ids)
-  Created(Recorded {
-    swaps: tx.all<Swap>("select * from {named_swaps()} where id = any({ids}) order by id"),
-  })
+  with_ids(edit tx, ids)
 }
 
 fn insert(mechanic: Mechanic, edit tx: Tx, position: Position, new: NewSwap, now: Moment) -> Int {
@@ -96,12 +138,16 @@ fn named_swaps() -> sql.Rows<Swap> {
   """
     select swap.*, swap.happened_at as at, tram.number as tram, position.name as position,
       removed.serial as off, fitted.serial as on
-    from {access.swaps()}
+    from {access.swap_history()}
       join {access.positions()} on position.id = swap.position_id
       join {access.trams()} on tram.id = position.tram_id
       left join {access.parts()} removed on removed.id = swap.off_part_id
       left join {access.parts()} fitted on fitted.id = swap.on_part_id
     """
+}
+
+fn with_ids(edit tx: Tx, ids: [Int]) -> List<Swap> {
+  tx.all<Swap>("select * from {named_swaps()} where id = any({ids}) order by id")
 }
 
 fn list_swaps(

@@ -2,7 +2,7 @@ import tasks
 import server/db
 import server/scenarios { Reply }
 import server/test_db
-import ./scenes { SwapSent, february, hire, is_refused, new_depot, with_server }
+import ./scenes { SwapSent, day_run, february, hire, is_refused, new_depot, with_server }
 
 with scenarios
 
@@ -83,6 +83,53 @@ test "a late swap goes in before one that was entered out of order" {
 
     _ = depot.swapped(SwapSent { off: "A", on: "B", at: february(4) })
     expect stored_fittings() == ["A T1 1 4", "B T1 4 9", "C T1 9"]
+  })
+}
+
+test "a corrected swap moves the mileage, and stays in the history" {
+  with_server(() => {
+    depot = new_depot()
+    _ = depot.swapped(SwapSent { on: "A", at: february(1) })
+    wrong = depot.swapped(SwapSent { off: "A", on: "B", at: february(3) })
+    for day in 1..=3 { _ = depot.logged(day_run(day, 100)) }
+
+    untimed = SwapSent { off: "A", on: "C" }
+    expect is_refused(depot.correct_swaps([wrong], [untimed]), 400, "needs_time")
+    corrected = depot.correct_swaps([wrong], [SwapSent { ..untimed, at: february(2) }])
+    expect depot.total("A") == 100 and depot.total("B") == 0 and depot.total("C") == 200
+    expect is_refused(depot.correct_swaps([wrong], []), 404, "unknown_swap")
+
+    listed = depot.supervisor.get("/trams/T1/swaps")
+    expect listed.text_at("items.0.on") == "B" and listed.int_at("items.0.voided_by") == 2
+    expect listed.text_at("items.0.void_reason") == "a slip"
+
+    expect depot.correct_swaps([corrected.int_at("replacements.0.id")], []).status() == 200
+    expect stored_fittings() == ["A T1 1"] and depot.total("A") == 300
+  })
+}
+
+test "a correction can't put a part back where it would be in two places" {
+  with_server(() => {
+    depot = new_depot()
+    first = depot.swapped(SwapSent { on: "A", at: february(1) })
+    removal = depot.swapped(SwapSent { off: "A", at: february(2) })
+    _ = depot.swapped(SwapSent { tram: "T2", on: "A", at: february(3) })
+    expect is_refused(depot.correct_swaps([removal], []), 409, "part_elsewhere")
+    expect is_refused(depot.correct_swaps([first], []), 409, "position_empty")
+    expect test_db.rows("select id from swap where voided_at is not null").is_empty()
+    expect stored_fittings() == ["A T1 1 2", "A T2 3"]
+  })
+}
+
+test "two serials that were mixed up are corrected together" {
+  with_server(() => {
+    depot = new_depot()
+    (first, second) =
+      (SwapSent { on: "A", at: february(1) }, SwapSent { tram: "T2", on: "B", at: february(1) })
+    ids = [depot.swapped(first), depot.swapped(second)]
+    right = [SwapSent { ..first, on: "B" }, SwapSent { ..second, on: "A" }]
+    expect depot.correct_swaps(ids, right).status() == 200
+    expect stored_fittings() == ["A T2 1", "B T1 1"]
   })
 }
 
