@@ -150,6 +150,8 @@ pub Parts is row_ids.Table {
 pub fn parts() -> sql.Rows<Parts> { Parts.rows().read_only() }
 pub fn parts_to_add(_: Mechanic) -> sql.Writable<Parts, sql.Everyone> { Parts.rows() }
 
+pub fn parts_to_correct(_: Supervisor) -> sql.Writable<Parts, sql.Everyone> { Parts.rows() }
+
 pub type Swaps {}
 
 Swaps is tables.Shared {
@@ -208,3 +210,12 @@ Releases is tables.Shared {
 
 pub fn releases() -> sql.Rows<Releases> { Releases.rows().read_only() }
 pub fn releases_to_record(_: Supervisor) -> sql.Writable<Releases, sql.Everyone> { Releases.rows() }
+
+pub type PartCorrections {}
+PartCorrections is tables.Shared { name = "part_correction" }
+
+pub fn part_corrections() -> sql.Rows<PartCorrections> { PartCorrections.rows().read_only() }
+
+pub fn part_corrections_to_record(_: Supervisor) -> sql.Writable<PartCorrections, sql.Everyone> {
+  PartCorrections.rows()
+}

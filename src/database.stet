@@ -1,5 +1,6 @@
 // The tables, and the constraints that hold whichever route or copy of the server writes.
 import server/db
+import server/db_rules
 import server/idempotency_sql
 
 pub type Migrations {}
@@ -122,6 +123,31 @@ pub Migrations is db.Schema {
           released_at timestamptz not null);
         create index release_by_tram on release (tram_id, id)
         """,
+    ),
+    db.step(
+      "create_part_correction",
+      """
+        create table part_correction (
+          id bigserial primary key,
+          part_id bigint not null references part,
+          old_kind text not null,
+          old_limit_km numeric(12, 3) not null,
+          old_prior_km numeric(12, 3) not null,
+          reason text not null,
+          corrected_by bigint not null references account,
+          corrected_at timestamptz not null);
+        create index part_correction_by_part on part_correction (part_id, id)
+        """,
+    ),
+    // A swap of the wrong kind is refused before this. It's for a kind that's corrected afterward.
+    db_rules.always(
+      "kinds_match",
+      "fitting",
+      """
+        (select kind from part where id = fitting.part_id)
+          = (select kind from position where id = fitting.position_id)
+        """,
+      message: "The kind of a part or a position can't change once it has had a fitting.",
     ),
   ]
 }

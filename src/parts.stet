@@ -7,13 +7,14 @@ import server/http { Created, SignedIn }
 import server/owned
 import server/row_ids { Id }
 import server/verbs { Verbs }
-import ./access { Mechanic, Parts }
+import ./access { Mechanic, Parts, Supervisor }
 import ./refusals
-import ./terms { Kind, Km, Serial }
+import ./terms { Kind, Km, Reason, Serial }
 
 pub fn add_routes(edit router: http.Router<Text>) {
   router.change("POST /parts", add_part)
   router.read("GET /parts", list_parts)
+  router.change("POST /parts/:serial*/correction", correct_part)
 }
 
 // `prior_km` is what the part had run before this service followed it.
@@ -42,4 +43,54 @@ fn add_part(mechanic: Mechanic, edit tx: Tx, new: NewPart) -> Created<Part> {
 
 fn list_parts(_: SignedIn<Text>, paging: owned.Wanted<100>) -> Page<Part> {
   db.page<Part>(access.parts(), "serial, id", paging.page())
+}
+
+// A field that's left out stays as it is.
+data Correction is Json {
+  reason: Reason,
+  kind: Kind? = none,
+  limit_km: LimitKm? = none,
+  prior_km: PriorKm? = none,
+}
+
+// This can give an expired part more life, so it's for supervisors alone.
+fn correct_part(
+  supervisor: Supervisor,
+  edit tx: Tx,
+  serial: http.WithSlashes,
+  correction: Correction,
+) -> Part {
+  part = find(edit tx, serial.text)
+  corrected = Part {
+    ..copy part,
+    kind: correction.kind else part.kind,
+    limit_km: correction.limit_km else part.limit_km,
+    prior_km: correction.prior_km else part.prior_km,
+  }
+
+  if corrected == part { return part }
+
+  tx.execute("""
+    insert into {access.part_corrections_to_record(supervisor)}
+      (part_id, old_kind, old_limit_km, old_prior_km, reason, corrected_by, corrected_at)
+    values ({part.id}, {part.kind}, {part.limit_km}, {part.prior_km}, {correction.reason},
+      {supervisor.id}, {Clock.now()})
+    """)
+  tx.save(access.parts_to_correct(supervisor), part, corrected)
+  corrected
+}
+
+pub data PastCorrection is Json, Row {
+  old_kind: Kind,
+  old_limit_km: Km,
+  old_prior_km: Km,
+  reason: Text,
+  corrected_by: Int,
+  corrected_at: Moment,
+}
+
+pub fn past_corrections(edit tx: Tx, part: Part) -> List<PastCorrection> {
+  tx.all<PastCorrection>(
+    "select * from {access.part_corrections()} where part_id = {part.id} order by id"
+  )
 }

@@ -1,5 +1,5 @@
 import server/scenarios
-import ./scenes { add_motor, hire, is_refused, with_server }
+import ./scenes { SwapSent, add_motor, day_run, february, hire, is_refused, new_depot, with_server }
 
 with scenarios
 
@@ -20,5 +20,41 @@ test "a limit is a positive distance, exact to the meter" {
     for limit in ["0", "-1", "0.0001", "100000001", "1e30", "null"] {
       expect add_motor(mo, "M1", limit).status() == 400
     }
+  })
+}
+
+test "a supervisor corrects a part's limit, and the old one is kept" {
+  with_server(() => {
+    depot = new_depot()
+    _ = depot.swapped(SwapSent { on: "A", at: february(1) })
+    _ = depot.logged(day_run(1, 1_500))
+    correction = `{"reason":"a zero was missing","limit_km":10000,"prior_km":7}`
+    expect depot.mechanic.post("/parts/A/correction", correction).status() == 403
+    expect depot.release().status() == 409
+
+    expect depot.supervisor.post("/parts/A/correction", correction).status() == 200
+    expect depot.release().status() == 201 and depot.total("A") == 1_507
+
+    shown = depot.mechanic.get("/parts/A")
+    expect shown.json_at("corrections.0.old_limit_km") == "1000.000"
+    expect shown.text_at("corrections.0.reason") == "a zero was missing"
+    expect shown.int_at("corrections.0.corrected_by") == 4
+  })
+}
+
+test "a part's or a position's kind can only be corrected while it has no fittings" {
+  with_server(() => {
+    depot = new_depot()
+    _ = depot.swapped(SwapSent { on: "A" })
+    (sue, to_brake) = (depot.supervisor, `{"reason":"a slip","kind":"brake"}`)
+    expect sue.post("/parts/B/correction", to_brake).text_at("kind") == "brake"
+    for refused in [
+      sue.post("/parts/A/correction", to_brake),
+      sue.put("/trams/T1/positions/front", `{"kind":"brake"}`),
+    ] {
+      expect refused.status() == 409 and refused.contains("can't change once it has had a fitting")
+    }
+
+    expect sue.get("/parts/A").int_at("corrections.size") == 0
   })
 }

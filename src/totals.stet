@@ -7,7 +7,7 @@ import server/http { SignedIn }
 import server/verbs { Verbs }
 import ./access
 import ./mileage { Run }
-import ./parts { Part }
+import ./parts { Part, PastCorrection }
 import ./terms { Kind, Km }
 import ./timeline { Period }
 
@@ -90,6 +90,7 @@ data PartShown is Json {
   prior_km: Km,
   total_km: Km,
   fittings: List<StintShown>,
+  corrections: List<PastCorrection>,
 }
 
 fn show_part(_: SignedIn<Text>, edit tx: Tx, serial: http.WithSlashes) -> PartShown {
@@ -108,5 +109,6 @@ fn show_part(_: SignedIn<Text>, edit tx: Tx, serial: http.WithSlashes) -> PartSh
       removed_at: stint.period.removed_at,
       km: stint.km,
     }),
+    corrections: parts.past_corrections(edit tx, part),
   }
 }
