@@ -44,7 +44,8 @@ fn main() {
     fail config.invalid("ADMIN_TOKEN", "it's under 16 bytes, so it could be guessed")
   }
 
-  http_config = http.Config { max_body: 65_536 }
+  // That has room for the largest correction of swaps.
+  http_config = http.Config { max_body: 131_072 }
 
   // Check the settings first, since a migration can't be undone.
   http_config.validate(host)

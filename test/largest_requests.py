@@ -1,0 +1,44 @@
+#!/usr/bin/env python3
+"""Sends the largest tram, batch of swaps, correction and run, and reads them after a restart."""
+from service import call, hire, must, running
+
+MOST = 200
+
+
+def longest(name):
+    return name.ljust(64, "x")
+
+
+tram = longest("T")
+names = [longest(f"p{i}") for i in range(MOST)]
+serials = [longest(f"S{i}") for i in range(MOST)]
+
+with running():
+    mechanic, dispatcher, supervisor = hire("mechanic"), hire("dispatcher"), hire("supervisor")
+    positions = [{"name": name, "kind": "wheel", "is_required": True} for name in names]
+    must(supervisor, "POST", "/trams", {"number": tram, "positions": positions})
+    for serial in serials:
+        part = {"serial": serial, "kind": "wheel", "limit_km": 100_000_000, "prior_km": 99_995_000}
+        must(mechanic, "POST", "/parts", part)
+
+    fits = [{"tram": tram, "position": name, "on": serial, "at": "2020-01-01T00:00:00Z"}
+            for name, serial in zip(names, serials)]
+    must(mechanic, "POST", "/swaps", {"swaps": fits})
+
+    # Every wheel moves along by one position, half way through the run.
+    moves = [{"tram": tram, "position": names[i], "off": serials[i], "on": serials[i - 1],
+              "at": "2020-01-03T00:00:00.000001+00:00", "is_out_of_order": False} for i in range(MOST)]
+    ids = [swap["id"] for swap in must(mechanic, "POST", "/swaps", {"swaps": moves})["swaps"]]
+    moves = [{**move, "at": "2020-01-02T12:30:00.000001+00:00"} for move in moves]
+    must(mechanic, "POST", "/swaps/correction", {"reason": "é" * 1000, "void": ids, "replacements": moves})
+    must(supervisor, "POST", f"/trams/{tram}/releases")
+
+    run = {"tram": tram, "started_at": "2020-01-02T00:00:00Z", "ended_at": "2020-01-03T01:00:00Z", "km": 5000}
+    must(dispatcher, "POST", "/runs", run)
+
+with running():
+    status, refusal = call(supervisor, "POST", f"/trams/{tram}/releases")
+    expired = refusal["obstacles"]["expired"]
+    assert status == 409 and sorted(part["serial"] for part in expired) == sorted(serials)
+    assert all(part["remaining_km"] == 0 for part in expired)
+    assert len(must(supervisor, "GET", "/reports/near-limit")["trams"][0]["parts"]) == MOST
