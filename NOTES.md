@@ -16,4 +16,25 @@
    same however late, and in whatever order, the swaps and the distances were entered.
 5. No distance is lost or counted twice, whether it's split around a swap or sent again.
 6. Only mechanics record swaps, only dispatchers log distance, and only supervisors release trams.
-7. A correction never erases anything: what was first entered stays, with who changed it and why.
+7. Correcting a swap, a run or a part erases nothing: the first entry stays, with who changed it
+   and why.
+
+## Other rules
+- A part has used up its life when its total reaches its limit, and not only when it passes it.
+- A swap that fits an expired part is recorded, and so is a run by a tram that wasn't released,
+  since both have happened.
+- A swap can't be in the future, and a run can't end there.
+- Two swaps at one position can't have the same time. A part may come off one position and go on
+  another at the same time.
+- A part can't be fitted while the records have it elsewhere. Its removal has to be entered first,
+  or in the same request.
+- Until the swap that's missing before an out-of-order one is entered, the part that was last
+  recorded there earns the distance.
+- A run lasts at most 25 hours, covers at most 5,000 km, and may cross midnight.
+- Serials, tram numbers and positions' names ignore case, and can't be changed. They have up to 64
+  ASCII letters, digits, `-`, `_` and `.`, and a serial may have `/`, which is `%2F` in a path.
+- The kind of a part or a position can't be changed once it has a fitting, past or present.
+- Trams, positions and parts are never deleted. A position's earlier settings aren't kept.
+- Any mechanic may correct any swap, and any dispatcher any run. No role outranks another.
+- A release ignores `Idempotency-Key`, and is checked afresh each time. So a retry may record two.
+- One request has at most 200 swaps or 200 positions.
