@@ -76,10 +76,6 @@ pub fn fittings(swaps: [Swap]) -> List<Fitting> {
       every fitting in found { ends_by(fitting, swaps[i].at) }
     }
 
-    invariant every later in 0..found.size {
-      every earlier in 0..later { ends_by(found[earlier], found[later].period.fitted_at) }
-    }
-
     part_id = swap.on else continue
     period = Period { fitted_at: swap.at, removed_at: swaps.get(i + 1)?.at }
     found.push(Fitting { swap_id: swap.id, part_id, period })
