@@ -92,4 +92,4 @@ a plain model over generated late entries and corrections, and mechanics race in
 through two real copies.
 
 slow/full_depot.py times 200 trams and 4,000 parts with ten years of history. There a release took
-40 ms, and the report about 4 s.
+40 ms, and the report 4 to 5 s.

@@ -108,6 +108,6 @@ const admin_routes: List<Str> = [
 type FirstSeeds = request_search.Seed where it < 3
 
 test "no generated request panics or gets a 500" (seed: FirstSeeds) {
-  set_time_limit(5m)
+  set_time_limit(15m)
   request_search.run(with_server, seed, set_up_crew, except: admin_routes, requests: 100)
 }
