@@ -20,6 +20,7 @@ insert into position (tram_id, name, kind, is_required)
   select n / 20 + 1, 'p' || n % 20, 'wheel', true from generate_series(0, 3999) n;
 insert into part (serial, kind, limit_km, prior_km)
   select 'W' || n, 'wheel', 730000 + n * 100, 0 from generate_series(1, 4000) n;
+begin;
 insert into swap (position_id, happened_at, off_part_id, on_part_id, is_out_of_order, recorded_by, recorded_at)
   select id, timestamptz '2010-01-01' + case when year > 0 then year * interval '365 days' + '14 hours' else '0' end,
     case when year > 0 then (id + 3999 - (year - 1) * 20) % 4000 + 1 end,
@@ -28,6 +29,8 @@ insert into swap (position_id, happened_at, off_part_id, on_part_id, is_out_of_o
 insert into fitting (swap_id, position_id, part_id, fitted_at, removed_at)
   select id, position_id, on_part_id, happened_at,
     lead(happened_at) over (partition by position_id order by happened_at) from swap;
+analyze position, part, swap, fitting;
+commit;
 insert into run (tram_id, started_at, ended_at, km, recorded_by, recorded_at)
   select id, timestamptz '2010-01-01 06:00' + day * interval '1 day',
     timestamptz '2010-01-01 22:00' + day * interval '1 day', 200, 1, now()

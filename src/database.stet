@@ -149,5 +149,44 @@ pub Migrations is db.Schema {
         """,
       message: "The kind of a part or a position can't change once it has had a fitting.",
     ),
+    // Totals and both exclusion constraints go by the fittings. These three rules make those
+    // exactly what `fittings.rebuild` would leave, so a change to the swaps that skips it can't
+    // commit.
+    db_rules.always(
+      "fitting_has_its_swap",
+      "fitting",
+      """
+        exists (select 1 from swap
+          where swap.id = fitting.swap_id and swap.voided_at is null
+            and swap.position_id = fitting.position_id and swap.on_part_id = fitting.part_id
+            and swap.happened_at = fitting.fitted_at)
+        and fitting.removed_at is not distinct from (select min(later.happened_at) from swap later
+          where later.position_id = fitting.position_id and later.voided_at is null
+            and later.happened_at > fitting.fitted_at)
+        """,
+    ).ignorable(),
+    db_rules.always(
+      "swap_has_its_fitting",
+      "swap",
+      """
+        swap.voided_at is not null or swap.on_part_id is null
+          or exists (select 1 from fitting where fitting.swap_id = swap.id)
+        """,
+    ).ignorable(),
+    db_rules.always(
+      "swap_follows_on",
+      "swap",
+      """
+        swap.voided_at is not null or (
+          not exists (select 1 from swap other
+            where other.position_id = swap.position_id and other.voided_at is null
+              and other.happened_at = swap.happened_at and other.id <> swap.id)
+          and (swap.is_out_of_order or swap.off_part_id is not distinct from (
+            select earlier.on_part_id from swap earlier
+            where earlier.position_id = swap.position_id and earlier.voided_at is null
+              and earlier.happened_at < swap.happened_at
+            order by earlier.happened_at desc limit 1)))
+        """,
+    ).ignorable(),
   ]
 }

@@ -7,8 +7,9 @@ import ./access { Mechanic }
 import ./refusals
 import ./timeline { Conflict, Fitting, Swap }
 
-// Call this in the same transaction as any change to these positions' swaps. It fails with 409 if
-// the swaps now contradict each other, or put a part in two places.
+// Call this in the same transaction as any change to these positions' swaps, or the database's
+// rules will refuse the commit. It fails with 409 if the swaps now contradict each other, or put a
+// part in two places.
 pub fn rebuild(mechanic: Mechanic, edit tx: Tx, position_ids: Set<Int>) {
   table = access.fittings_to_rebuild(mechanic)
   var missing = List<(Int, Fitting)>()
