@@ -212,7 +212,13 @@ pub fn releases() -> sql.Rows<Releases> { Releases.rows().read_only() }
 pub fn releases_to_record(_: Supervisor) -> sql.Writable<Releases, sql.Everyone> { Releases.rows() }
 
 pub type PartCorrections {}
-PartCorrections is tables.Shared { name = "part_correction" }
+
+PartCorrections is tables.Shared {
+  name = "part_correction"
+  fixed = [
+    "part_id", "old_kind", "old_limit_km", "old_prior_km", "reason", "corrected_by", "corrected_at",
+  ]
+}
 
 pub fn part_corrections() -> sql.Rows<PartCorrections> { PartCorrections.rows().read_only() }
 

@@ -188,5 +188,54 @@ pub Migrations is db.Schema {
             order by earlier.happened_at desc limit 1)))
         """,
     ).ignorable(),
+    // Nothing is erased. A tram needs no rule of its own, since its positions refer to it.
+    db_rules.on_delete("position_is_kept", "position", "false").ignorable(),
+    db_rules.on_delete("part_is_kept", "part", "false").ignorable(),
+    db_rules.on_delete("swap_is_kept", "swap", "false").ignorable(),
+    db_rules.on_delete("run_is_kept", "run", "false").ignorable(),
+    db_rules.on_delete("correction_is_kept", "part_correction", "false").ignorable(),
+    db_rules.on_update("correction_is_final", "part_correction", "false").ignorable(),
+    // These tables' checks see to it that a void row also says who voided it, and why.
+    db_rules.on_update(
+      "swap_is_only_voided",
+      "swap",
+      """
+        old.voided_at is null and new.voided_at is not null
+        and (new.id, new.position_id, new.happened_at, new.off_part_id, new.on_part_id,
+            new.is_out_of_order, new.recorded_by, new.recorded_at)
+          is not distinct from (old.id, old.position_id, old.happened_at, old.off_part_id,
+            old.on_part_id, old.is_out_of_order, old.recorded_by, old.recorded_at)
+        """,
+    ).ignorable(),
+    db_rules.on_update(
+      "run_is_only_voided",
+      "run",
+      """
+        old.voided_at is null and new.voided_at is not null
+        and (new.id, new.tram_id, new.started_at, new.ended_at, new.km,
+            new.recorded_by, new.recorded_at)
+          = (old.id, old.tram_id, old.started_at, old.ended_at, old.km,
+            old.recorded_by, old.recorded_at)
+        """,
+    ).ignorable(),
+    // A part's latest correction has to hold what the update replaced. An earlier transaction's
+    // can't stand in for it, since the second rule makes that one differ from the stored part.
+    db_rules.on_update(
+      "part_change_has_correction",
+      "part",
+      """
+        new.id = old.id and new.serial = old.serial
+        and (select (old_kind, old_limit_km, old_prior_km) = (old.kind, old.limit_km, old.prior_km)
+          from part_correction where part_id = old.id order by id desc limit 1)
+        """,
+    ).ignorable(),
+    db_rules.on_insert(
+      "correction_changes_part",
+      "part_correction",
+      """
+        (select (kind, limit_km, prior_km) <> (new.old_kind, new.old_limit_km, new.old_prior_km)
+          from part where id = new.part_id)
+        """,
+    ).ignorable(),
   ]
 }

@@ -2,7 +2,8 @@
 import sql
 import server/scenarios
 import server/test_db
-import ./scenes { Depot, SwapSent, february, new_depot, with_server }
+import ./terms { Km }
+import ./scenes { Depot, SwapSent, day_run, february, new_depot, with_server }
 
 with scenarios
 
@@ -18,6 +19,8 @@ fn broken_by(statements: [sql.Statement]) -> Text? {
 
   none
 }
+
+// ## Fittings follow the swaps
 
 // Position 1 has part 1 from swap 1, on the 1st, and then part 2 from swap 2, on the 5th.
 fn depot_with_two_swaps() -> Depot {
@@ -85,5 +88,120 @@ test "a position's swaps can't contradict each other" {
 
     // Here it's the next swap that no longer follows on.
     expect broken_by([add_swap(1, 3, 1, none), end_fitting(1, february(3))]) == "swap_follows_on"
+  })
+}
+
+// ## Nothing is erased
+
+test "no swap, run, part, correction or position can be deleted" {
+  with_server(() => {
+    depot = new_depot()
+    _ = depot.correct_swaps([depot.swapped(SwapSent { on: "A" })], [])
+    _ = depot.correct_run(depot.logged(day_run(1, 100)), none)
+    _ = depot.supervisor.post("/parts/B/correction", `{"reason":"a slip","limit_km":2000}`)
+
+    expect broken_by(["delete from swap"]) == "swap_is_kept"
+    expect broken_by(["delete from run"]) == "run_is_kept"
+    expect broken_by(["delete from part where serial = 'C'"]) == "part_is_kept"
+    expect broken_by(["delete from part_correction"]) == "correction_is_kept"
+    expect broken_by(["update part_correction set reason = 'another'"]) == "correction_is_final"
+    expect broken_by(["delete from position where id = 2"]) == "position_is_kept"
+  })
+}
+
+test "the only change to a swap is to void it, once" {
+  with_server(() => {
+    // This takes off a part that isn't on record, so no fitting depends on it.
+    _ = new_depot().swapped(SwapSent { off: "A", at: february(1), is_out_of_order: true })
+    changes: List<sql.Fragment<SwapChange>> = [
+      "id = 9",
+      "position_id = 2",
+      "happened_at = now()",
+      "off_part_id = 2",
+      "on_part_id = 2",
+      "is_out_of_order = false",
+      "recorded_by = 1",
+      "recorded_at = {february(2)}",
+    ]
+    for change in changes {
+      expect broken_by([
+        "update swap set {change}, voided_by = 2, voided_at = now(), void_reason = 'a slip'",
+      ]) == "swap_is_only_voided"
+    }
+
+    expect broken_by(["update swap set off_part_id = 2"]) == "swap_is_only_voided"
+    expect broken_by([void_swap(1)]) is none
+    expect broken_by(["update swap set void_reason = 'another'"]) == "swap_is_only_voided"
+    expect broken_by(["update swap set voided_by = null, voided_at = null, void_reason = null"])
+      == "swap_is_only_voided"
+  })
+}
+
+type SwapChange {}
+type RunChange {}
+
+test "the only change to a run is to void it, once" {
+  with_server(() => {
+    _ = new_depot().logged(day_run(1, 100))
+    voiding: sql.Fragment<RunChange> = "voided_by = 3, voided_at = now(), void_reason = 'a slip'"
+    changes: List<sql.Fragment<RunChange>> = [
+      "id = 9",
+      "tram_id = 2",
+      "started_at = {february(1, 7)}",
+      "ended_at = {february(1, 21)}",
+      "km = 1",
+      "recorded_by = 1",
+      "recorded_at = {february(2)}",
+    ]
+    for change in changes {
+      expect broken_by(["update run set {change}, {voiding}"]) == "run_is_only_voided"
+    }
+
+    expect broken_by(["update run set km = 1"]) == "run_is_only_voided"
+    expect broken_by(["update run set {voiding}"]) is none
+    expect broken_by(["update run set void_reason = 'another'"]) == "run_is_only_voided"
+    expect broken_by(["update run set voided_by = null, voided_at = null, void_reason = null"])
+      == "run_is_only_voided"
+  })
+}
+
+fn set_limit(km: Km) -> sql.Statement { "update part set limit_km = {km} where id = 1" }
+
+fn add_correction(old_limit_km: Km, part_id: Int = 1) -> sql.Statement {
+  """
+    insert into part_correction
+      (part_id, old_kind, old_limit_km, old_prior_km, reason, corrected_by, corrected_at)
+    values ({part_id}, 'motor', {old_limit_km}, 0, 'a slip', 4, now())
+    """
+}
+
+test "a part only changes along with a correction that holds what it was" {
+  with_server(() => {
+    _ = new_depot()
+    rule = "part_change_has_correction"
+    expect broken_by([set_limit(2_000)]) == rule
+    expect broken_by([set_limit(2_000), add_correction(1_500)]) == rule
+    expect broken_by([set_limit(2_000), add_correction(1_000, part_id: 2)]) == rule
+    expect broken_by([
+      "update part set serial = 'Z', limit_km = 2000 where id = 1",
+      add_correction(1_000),
+    ]) == rule
+
+    // A correction can't be put by for later, or used again once the part is back as it was.
+    expect broken_by([add_correction(1_000)]) == "correction_changes_part"
+    expect broken_by([add_correction(1_000), set_limit(2_000)]) is none
+    expect broken_by([add_correction(2_000), set_limit(1_000)]) is none
+    expect broken_by([set_limit(2_000)]) == rule
+  })
+}
+
+test "a correction has to hold the part's old kind and prior distance too" {
+  with_server(() => {
+    depot = new_depot()
+    _ = depot.supervisor.post("/parts/A/correction", `{"reason":"a slip","kind":"brake"}`)
+    _ = depot.supervisor.post("/parts/B/correction", `{"reason":"a slip","prior_km":5}`)
+    expect broken_by(["update part set kind = 'wheel' where id = 1"])
+      == "part_change_has_correction"
+    expect broken_by(["update part set prior_km = 9 where id = 2"]) == "part_change_has_correction"
   })
 }
