@@ -16,8 +16,14 @@ pub fn fits_in_a_day(start: Moment, end: Moment) -> Bool {
   start < end and end - start <= longest_run
 }
 
+// The meters that the tram covered on this run while the part was on it, at a steady speed.
+pub spec fn share(run: Run, period: Period) -> Int {
+  run.odometer(period.removed_at else run.ended_at) - run.odometer(period.fitted_at)
+}
+
 // Returns what a part earns from a run of its tram's, by being fitted for this period.
 pub fn earned(run: Run, period: Period) -> Km {
+  claim result.units == share(run, period)
   claim 0 <= result <= run.km
 
   // It's less than a meter from the exact share.
@@ -49,14 +55,35 @@ pub proof fn a_swap_loses_no_distance(run: Run, before: Period, after: Period, w
   claim earned(run, before) + earned(run, after) == earned(run, whole)
 }
 
+// The part was on the tram for the whole run.
+pub spec fn is_within(run: Run, period: Period) -> Bool {
+  period.fitted_at <= run.started_at and run.ended_at <= (period.removed_at else run.ended_at)
+}
+
+// The run was under way when the part went on, or when it came off.
+pub spec fn is_cut(run: Run, period: Period) -> Bool {
+  run.started_at < period.fitted_at < run.ended_at
+    or (period.removed_at is some(end) and run.started_at < end < run.ended_at)
+}
+
+// Only those two kinds of run earn a part anything, and no run is of both kinds.
+pub proof fn whole_and_cut_runs_are_all(runs: [Run], period: Period) {
+  claim runs.sum(run => share(run, period))
+    == runs.filter(run => is_within(run, period)).sum(run => run.km.units)
+      + runs.filter(run => is_cut(run, period)).sum(run => share(run, period))
+}
+
 // How far the tram had gone by then, at a steady speed.
 fn Run.meters_by(self, moment: Moment) -> Int {
+  claim result == @odometer(moment)
   claim 0 <= @km.units * @micros_by(moment) - result * @micros() < @micros()
 
   if moment <= @started_at { return 0 }
   if moment >= @ended_at { return @km.units }
   @km.units * (moment - @started_at).micros() / (@ended_at - @started_at).micros()
 }
+
+spec fn Run.odometer(self, moment: Moment) -> Int { @km.units * @micros_by(moment) / @micros() }
 
 spec fn Run.micros_by(self, moment: Moment) -> Int {
   min(max(moment.micros() - @started_at.micros(), 0), @micros())

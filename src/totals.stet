@@ -25,12 +25,89 @@ pub data Stint is Row {
 
 data CutRun is Row { swap_id: Int, run: Run }
 
+// Whether the database answered as it's asked to for this fitting, if its tram made these runs.
+spec fn are_read_from(runs: [Run], whole: Stint, cuts: [CutRun]) -> Bool {
+  whole.km.units
+      == runs.filter(run => mileage.is_within(run, whole.period)).sum(run => run.km.units)
+    and is_permutation(
+      cuts.filter(cut => cut.swap_id == whole.swap_id).map(cut => cut.run),
+      runs.filter(run => mileage.is_cut(run, whole.period)),
+    )
+}
+
+// Whether the stints are the fittings that were read, each with its share of every run of its
+// tram's.
+spec fn count_every_run(stints: [Stint], wholes: [Stint], cuts: [CutRun]) -> Bool {
+  stints.size == wholes.size and every i in 0..stints.size {
+    stints[i] == Stint { ..wholes[i], km: stints[i].km } and every runs: List<Run> {
+      if are_read_from(runs, wholes[i], cuts) {
+        stints[i].km.units == runs.sum(run => mileage.share(run, stints[i].period))
+      }
+    }
+  }
+}
+
 // Returns every fitting of these parts, earliest first.
 //
 // A part may have thousands of runs, so the database adds up those that it was there for in full.
 // Only a run that was under way when it went on or came off is read, and split.
 pub fn stints(edit tx: Tx, part_ids: [Int]) -> List<Stint> {
-  var found = tx.all<Stint>("""
+  claim if succeeds {
+    last whole_runs(part_ids: part_ids) returned wholes
+      and last cut_runs(part_ids: part_ids) returned cuts
+      and count_every_run(result, wholes, cuts)
+  }
+
+  wholes = whole_runs(edit tx, part_ids)
+  add_cuts(wholes, cut_runs(edit tx, part_ids))
+}
+
+fn add_cuts(wholes: [Stint], cuts: [CutRun]) -> List<Stint> {
+  claim count_every_run(result, wholes, cuts)
+
+  by_fitting = cuts.group_by(cut => cut.swap_id)
+  found = wholes.map(whole => {
+    own = by_fitting.get(whole.swap_id) else return copy whole
+    Stint { ..copy whole, km: whole.km + own.sum(cut => mileage.earned(cut.run, whole.period)) }
+  })
+
+  prove every i in 0..wholes.size {
+    found[i].km.units == wholes[i].km.units + cut_meters(wholes[i], cuts)
+  }
+
+  prove every i in 0..wholes.size {
+    every runs: List<Run> {
+      if are_read_from(runs, wholes[i], cuts) {
+        found[i].km.units == runs.sum(run => mileage.share(run, wholes[i].period))
+      }
+    }
+  } by {
+    no_run_is_missed(runs, wholes[i], cuts)
+  }
+
+  found
+}
+
+spec fn cut_meters(whole: Stint, cuts: [CutRun]) -> Int {
+  cuts.filter(cut => cut.swap_id == whole.swap_id).sum(cut => mileage.share(cut.run, whole.period))
+}
+
+proof fn no_run_is_missed(runs: [Run], whole: Stint, cuts: [CutRun]) {
+  require are_read_from(runs, whole, cuts)
+  claim whole.km.units + cut_meters(whole, cuts)
+    == runs.sum(run => mileage.share(run, whole.period))
+
+  mileage.whole_and_cut_runs_are_all(runs, whole.period)
+  permutation_sum(
+    cuts.filter(cut => cut.swap_id == whole.swap_id).map(cut => cut.run),
+    runs.filter(run => mileage.is_cut(run, whole.period)),
+    run => mileage.share(run, whole.period),
+  )
+}
+
+// Each fitting's `km` only has the runs that its part was there for in full.
+fn whole_runs(edit tx: Tx, part_ids: [Int]) -> List<Stint> {
+  tx.all<Stint>("""
     select fitting.swap_id, fitting.part_id, fitting.fitted_at, fitting.removed_at,
       tram.number as tram, position.name as position,
       (select coalesce(sum(run.km), 0) from {access.runs()}
@@ -44,15 +121,6 @@ pub fn stints(edit tx: Tx, part_ids: [Int]) -> List<Stint> {
     where fitting.part_id = any({part_ids})
     order by fitting.fitted_at
     """)
-
-  cuts = cut_runs(edit tx, part_ids).group_by(cut => cut.swap_id)
-  for edit stint in found {
-    for cut in cuts.get(stint.swap_id) else continue {
-      stint.km += mileage.earned(cut.run, stint.period)
-    }
-  }
-
-  found
 }
 
 // A run that's cut by both ends of a fitting is only returned once.
@@ -70,8 +138,17 @@ fn cut_runs(edit tx: Tx, part_ids: [Int]) -> List<CutRun> {
     """)
 }
 
+// What the part had run before, and what it earned in each of its own fittings.
+pub spec fn is_total(km: Km, part: Part, stints: [Stint]) -> Bool {
+  km.units
+    == part.prior_km.units
+      + stints.sum(stint => if stint.part_id == part.id.value { stint.km.units } else { 0 })
+}
+
 // `stints` may have other parts' too.
 pub fn total_km(part: Part, stints: [Stint]) -> Km {
+  claim is_total(result, part, stints)
+
   part.prior_km + stints.filter(stint => stint.part_id == part.id.value).sum(stint => stint.km)
 }
 
