@@ -139,15 +139,14 @@ fn cut_runs(edit tx: Tx, part_ids: [Int]) -> List<CutRun> {
 }
 
 // What the part had run before, and what it earned in each of its own fittings.
-pub spec fn is_total(km: Km, part: Part, stints: [Stint]) -> Bool {
-  km.units
-    == part.prior_km.units
-      + stints.sum(stint => if stint.part_id == part.id.value { stint.km.units } else { 0 })
+pub spec fn total_meters(part: Part, stints: [Stint]) -> Int {
+  part.prior_km.units
+    + stints.sum(stint => if stint.part_id == part.id.value { stint.km.units } else { 0 })
 }
 
 // `stints` may have other parts' too.
 pub fn total_km(part: Part, stints: [Stint]) -> Km {
-  claim is_total(result, part, stints)
+  claim result.units == total_meters(part, stints)
 
   part.prior_km + stints.filter(stint => stint.part_id == part.id.value).sum(stint => stint.km)
 }
@@ -171,6 +170,15 @@ data PartShown is Json {
 }
 
 fn show_part(_: SignedIn<Text>, edit tx: Tx, serial: http.WithSlashes) -> PartShown {
+  // The total is this part's, and it's made up of the fittings that are shown.
+  claim if succeeds {
+    last parts.find(serial: serial.text) returned part
+      and last stints(part_ids: asked) returned history
+      and asked == [part.id.value]
+      and result.total_km.units == total_meters(part, history)
+      and result.fittings.map(shown => shown.km) == history.map(stint => stint.km)
+  }
+
   part = parts.find(edit tx, serial.text)
   history = stints(edit tx, [part.id.value])
   PartShown {
