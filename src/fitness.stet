@@ -65,19 +65,35 @@ pub fn worn_parts(mounts: [Mount], within_km: Km) -> List<WornPart> {
   found
 }
 
-pub fn obstacles(mounts: [Mount]) -> Obstacles {
-  claim result.is_empty() == is_fit(mounts)
-
-  // Each part that has used up its life is named, and no other.
-  claim every mount in mounts {
+// Each part that has used up its life is named, and no other. So is each position that needs a
+// part and has none.
+pub spec fn are_named(obstacles: Obstacles, mounts: [Mount]) -> Bool {
+  names_expired = every mount in mounts {
     if mount.part is some(part) and part.total_km >= part.limit_km {
-      any worn in result.expired { describes(worn, mount) }
+      any worn in obstacles.expired { describes(worn, mount) }
     }
   }
 
-  claim every worn in result.expired {
+  names_only_expired = every worn in obstacles.expired {
     worn.total_km >= worn.limit_km and any mount in mounts { describes(worn, mount) }
   }
+
+  names_empty = every mount in mounts {
+    if mount.is_required and mount.part is none { obstacles.empty_positions.has(mount.position) }
+  }
+
+  names_only_empty = every name in obstacles.empty_positions {
+    any mount in mounts {
+      mount.position == name and mount.is_required and mount.part is none
+    }
+  }
+
+  names_expired and names_only_expired and names_empty and names_only_empty
+}
+
+pub fn obstacles(mounts: [Mount]) -> Obstacles {
+  claim result.is_empty() == is_fit(mounts)
+  claim are_named(result, mounts)
 
   empty = mounts.filter(mount => mount.is_required and mount.part is none)
   Obstacles { expired: worn_parts(mounts, 0), empty_positions: empty.map(mount => mount.position) }

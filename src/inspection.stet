@@ -108,6 +108,7 @@ fn show_tram(_: SignedIn<Text>, edit tx: Tx, number: Label) -> TramShown {
       and last mounts(tram: tram) returned positions
       and result.positions == positions
       and result.can_be_released == fitness.is_fit(positions)
+      and fitness.are_named(result.obstacles, positions)
   }
 
   tram = trams.find(edit tx, number)

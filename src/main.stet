@@ -11,6 +11,7 @@ import server/http
 import ./access
 import ./accounts
 import ./database
+import ./fitness
 import ./reports
 import ./releases
 import ./inspection
@@ -20,6 +21,13 @@ import ./swaps
 import ./parts
 import ./refusals
 import ./trams
+
+// On any route, a release is only saved for a tram that the same transaction has found fit.
+claim never uses access.releases_to_record except [releases.save]
+
+claim before releases.save(_, _, released) inside db.change {
+  last inspection.mounts(tram: released) returned mounts and fitness.is_fit(mounts)
+}
 
 fn add_routes(edit router: http.Router<Text>) {
   accounts.add_routes(edit router)

@@ -7,7 +7,7 @@ import server/owned
 import server/row
 import server/verbs { Verbs }
 import ./access { Supervisor }
-import ./fitness { Obstacles }
+import ./fitness { Mount, Obstacles }
 import ./inspection
 import ./terms { Label }
 import ./trams { Tram }
@@ -27,6 +27,22 @@ fn release(supervisor: Supervisor, edit tx: Tx, number: Label) -> http.Response 
     last inspection.mounts(tram: released) returned mounts and fitness.is_fit(mounts)
   }
 
+  // The tram that was asked for is released if it's fit. If not, the reply says what's in the way.
+  claim if succeeds {
+    last trams.find(number: number) returned tram
+      and last inspection.mounts(tram: tram) returned mounts
+      and if fitness.is_fit(mounts) {
+        result.status == 201 and save(tram: tram) returned _
+      } else {
+        result.status == 409
+          and result.bytes() is some(body)
+          and any sent: Refusal { json.spells(body, sent) and explains(sent, mounts) }
+      }
+  }
+
+  // It turns no tram down for any other reason.
+  claim if fails { trams.find failed or inspection.mounts failed or save failed }
+
   tram = trams.find(edit tx, number)
   obstacles = fitness.obstacles(inspection.mounts(edit tx, tram))
   if not obstacles.is_empty() { return http.json(409, json.encode(refusal(tram, obstacles))) }
@@ -42,7 +58,15 @@ fn save(supervisor: Supervisor, edit tx: Tx, tram: Tram) -> Release {
 
 data Refusal is Json { error: Text, code: Text, obstacles: Obstacles }
 
+// The parts are named in its words too, for a client that only shows those.
+spec fn explains(sent: Refusal, mounts: [Mount]) -> Bool {
+  fitness.are_named(sent.obstacles, mounts)
+    and every part in sent.obstacles.expired { sent.error.contains(part.serial) }
+}
+
 fn refusal(tram: Tram, obstacles: Obstacles) -> Refusal {
+  claim every part in obstacles.expired { result.error.contains(part.serial) }
+
   reasons = obstacles.expired.map(
     part => "part {part.serial} at {part.position} has used up its life"
   ) + obstacles.empty_positions.map(position => "{position} is empty")
