@@ -27,7 +27,7 @@ pub spec fn is_fit(mounts: [Mount]) -> Bool {
   }
 }
 
-spec fn describes(worn: WornPart, mount: Mount) -> Bool {
+pub spec fn describes(worn: WornPart, mount: Mount) -> Bool {
   mount.part is some(part)
     and worn.position == mount.position
     and worn.serial == part.serial
