@@ -1,7 +1,7 @@
 // How a day's distance is split around a swap: in proportion to time, to the meter.
 import sql { Row }
 import ./terms { Km }
-import ./timeline { Period }
+import ./timeline { Fitting, Period, Swap }
 
 // A day has 25 hours when the clocks go back.
 const longest_run = 25h
@@ -53,6 +53,39 @@ pub proof fn a_swap_loses_no_distance(run: Run, before: Period, after: Period, w
   require whole.fitted_at == before.fitted_at and whole.removed_at == after.removed_at
 
   claim earned(run, before) + earned(run, after) == earned(run, whole)
+}
+
+// However many swaps a position has, its parts never earn more than a run's distance between them,
+// and they earn all of it if the position was filled before the run and never left empty.
+pub proof fn a_position_counts_each_run_once(run: Run, swaps: [Swap]) {
+  claim if timeline.fittings(swaps) returns found { shares(run, found) <= run.km.units }
+  claim if timeline.fittings(swaps) returns found
+      and swaps.size > 0
+      and swaps[0].at <= run.started_at
+      and swaps.all(swap => swap.on is not none) {
+    shares(run, found) == run.km.units
+  }
+
+  if timeline.fittings(swaps) returns found and found.size > 0 { shares_add_up(run, found) }
+}
+
+spec fn shares(run: Run, fittings: [Fitting]) -> Int {
+  fittings.sum(fitting => share(run, fitting.period))
+}
+
+proof fn shares_add_up(run: Run, fittings: [Fitting]) {
+  require fittings.size > 0 and timeline.are_in_order(fittings)
+
+  spec whole = run.odometer(fittings[fittings.size - 1].period.removed_at else run.ended_at)
+    - run.odometer(fittings[0].period.fitted_at)
+  claim shares(run, fittings) <= whole
+  claim if (every i in 1..fittings.size {
+    fittings[i - 1].period.removed_at == some(fittings[i].period.fitted_at)
+  }) {
+    shares(run, fittings) == whole
+  }
+
+  if fittings.size > 1 { shares_add_up(run, fittings[..fittings.size - 1]) }
 }
 
 // The part was on the tram for the whole run.

@@ -34,8 +34,12 @@ spec fn is_fitting_of(fitting: Fitting, swaps: [Swap], i: Int) -> Bool {
     and fitting.period.removed_at == (if i + 1 < swaps.size { some(swaps[i + 1].at) } else { none })
 }
 
-spec fn ends_by(fitting: Fitting, moment: Moment) -> Bool {
+pub spec fn ends_by(fitting: Fitting, moment: Moment) -> Bool {
   fitting.period.removed_at is some(end) and end <= moment
+}
+
+pub spec fn are_in_order(fittings: [Fitting]) -> Bool {
+  every i in 1..fittings.size { ends_by(fittings[i - 1], fittings[i].period.fitted_at) }
 }
 
 // Takes all of a position's swaps, earliest first. Fails with the first Conflict among them.
@@ -66,6 +70,12 @@ pub fn fittings(swaps: [Swap]) -> List<Fitting> {
         }
       }
     }
+  }
+
+  // They come earliest first. If every swap put a part on, each ends just as the next begins.
+  claim if succeeds { are_in_order(result) }
+  claim if succeeds and swaps.all(swap => swap.on is not none) {
+    result.size == swaps.size and every i in 0..swaps.size { is_fitting_of(result[i], swaps, i) }
   }
 
   check_swaps(swaps)
