@@ -38,6 +38,8 @@ pub check Supervisor { pub readonly id: Int }
 pub Supervisor is verbs.Caller<Text> {
   checks = other_roles(:supervisor)
   fn admit(take by: SignedIn<Text>, _given: (), edit _tx: verbs.NoDatabase) -> Supervisor {
+    claim if succeeds { (old by).role == Int(Role.supervisor) }
+
     Supervisor { id: account_with_role(by, :supervisor) }
   }
 }
@@ -47,6 +49,8 @@ pub check Mechanic { pub readonly id: Int }
 pub Mechanic is verbs.Caller<Text> {
   checks = other_roles(:mechanic)
   fn admit(take by: SignedIn<Text>, _given: (), edit _tx: verbs.NoDatabase) -> Mechanic {
+    claim if succeeds { (old by).role == Int(Role.mechanic) }
+
     Mechanic { id: account_with_role(by, :mechanic) }
   }
 }
@@ -56,6 +60,8 @@ pub check Dispatcher { pub readonly id: Int }
 pub Dispatcher is verbs.Caller<Text> {
   checks = other_roles(:dispatcher)
   fn admit(take by: SignedIn<Text>, _given: (), edit _tx: verbs.NoDatabase) -> Dispatcher {
+    claim if succeeds { (old by).role == Int(Role.dispatcher) }
+
     Dispatcher { id: account_with_role(by, :dispatcher) }
   }
 }
@@ -65,6 +71,8 @@ pub check Admin { pub readonly id: Int }
 pub Admin is verbs.Caller<Text> {
   checks = other_roles(:admin)
   fn admit(take by: SignedIn<Text>, _given: (), edit _tx: verbs.NoDatabase) -> Admin {
+    claim if succeeds { (old by).role == Int(Role.admin) }
+
     Admin { id: account_with_role(by, :admin) }
   }
 }
