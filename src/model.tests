@@ -1,6 +1,6 @@
 // Compares the server with a plain model, which goes through a few days hour by hour. The model
 // calls none of the server's code, and keeps no fittings: it replays the swaps for each question.
-import json
+import json { Json }
 import server/scenarios
 import ./scenes { Depot, RunSent, SwapSent, february, new_depot, with_server }
 import ./terms { Km }
@@ -13,32 +13,59 @@ table Place    | tram: Str | position: Str {
   second_front | "T2"      | "front"
 }
 
-type Motor = a | b | c
+// `used` is registered with a distance that it has already run.
+type Motor = a | b | used
 
 fn Motor.serial(self) -> Text { @name.upper_ascii() }
 
 const hours = 12
-const limit_km = 1_000
 
 type Hour = Int where 0 <= it < hours
 type Length = Int where 1 <= it <= 6
 
-// A whole number of km an hour, so the model needs no rounding.
-type Speed = slow | fast
+// `slow` and `fast` cover a whole number of km an hour. The others seldom divide evenly.
+type Speed = slow | fast | uneven | one_meter
+
+// For a limit, a prior distance or a margin. A total can land on each, or a meter short.
+table Distance | meters: Int {
+  half         | 500_000
+  nearly_whole | 999_999
+  whole        | 1_000_000
+  double       | 2_000_000
+}
+
+// In meters, as are the model's other distances.
+data Life { limit: Int, prior: Int }
 
 data Swap { place: Place, hour: Hour, off: Motor?, on: Motor?, is_out_of_order: Bool }
 data Run { place: Place, start: Hour, length: Length, speed: Speed }
 
-fn Run.km_an_hour(self) -> Int {
-  if @speed is :slow { 7 } else { 500 }
+fn Run.meters(self) -> Int {
+  match @speed {
+    :slow => 7_000 * @length
+    :fast => 500_000 * @length
+    :uneven => 999_999
+    :one_meter => 1
+  }
+}
+
+// Counts the meters that the tram finished in that hour.
+fn Run.meters_in(self, hour: Int) -> Int {
+  @meters() * (hour + 1 - @start) / @length - @meters() * (hour - @start) / @length
 }
 
 fn Run.is_during(self, tram: Str, hour: Int) -> Bool {
   @place.tram == tram and @start <= hour < @start + @length
 }
 
-// The keys are the server's ids.
-type Model { swaps: Map<Int, Swap> = Map(), runs: Map<Int, Run> = Map() }
+// Swaps and runs are keyed by the server's ids. A motor's last life is its present one.
+type Model {
+  swaps: Map<Int, Swap> = Map(),
+  runs: Map<Int, Run> = Map(),
+  lives: Map<Motor, List<Life>>,
+}
+
+fn Model.life(self, motor: Motor) -> Life { @lives[motor].last() else panic("it was registered") }
 
 const last_hour = hours + 6
 
@@ -71,23 +98,46 @@ fn Model.is_possible(self) -> Bool {
 }
 
 fn Model.total(self, motor: Motor) -> Int {
-  var km = 0
+  var meters = @life(motor).prior
   for hour in 0..=last_hour {
     for place in Place.all {
       if @held(place, hour) != some(motor) { continue }
       for _, run in @runs {
-        if run.is_during(place.tram, hour) { km += run.km_an_hour() }
+        if run.is_during(place.tram, hour) { meters += run.meters_in(hour) }
       }
     }
   }
 
-  km
+  meters
 }
 
-fn Model.expired(self, tram: Str) -> List<Text> {
-  fitted =
-    Place.all.filter(place => place.tram == tram).filter_map(place => @held(place, last_hour))
-  fitted.filter(motor => @total(motor) >= limit_km).map(motor => motor.serial())
+data Worn is Json { position: Text, serial: Text, limit_km: Km, total_km: Km, remaining_km: Km }
+
+// The tram's parts that have at most `margin` left.
+fn Model.worn(self, tram: Str, margin: Int) -> List<Worn> {
+  Place.all.filter(place => place.tram == tram).filter_map(place => {
+    motor = try @held(place, last_hour)
+    (limit, total) = (@life(motor).limit, @total(motor))
+    if limit - total > margin { return none }
+    Worn {
+      position: place.position,
+      serial: motor.serial(),
+      limit_km: Km.units(limit),
+      total_km: Km.units(total),
+      remaining_km: Km.units(limit - total),
+    }
+  })
+}
+
+data Listed is Json { tram: Text, parts: List<Worn> }
+
+fn Model.report(self, margin: Int) -> List<Listed> {
+  trams = ["T1", "T2"].map(tram => Listed {
+    tram,
+    parts: @worn(tram, margin).sorted_by(part => part.remaining_km),
+  })
+
+  trams.filter(each => not each.parts.is_empty()).sorted_by(each => each.parts[0].remaining_km)
 }
 
 // ## The same steps, on the server
@@ -108,7 +158,7 @@ fn Run.sent(self) -> RunSent {
     tram: @place.tram,
     started_at: february(1, @start),
     ended_at: february(1, @start + @length),
-    km: Km.units(1000 * @km_an_hour() * @length),
+    km: Km.units(@meters()),
   }
 }
 
@@ -119,6 +169,7 @@ type Step =
   | void_swap(pick: u8, replacement: Swap?)
   | log(Run)
   | void_run(pick: u8, replacement: Run?)
+  | correct_part(motor: Motor, limit: Distance?, prior: Distance?)
 
 // No row has this id. It stands for a new row until the server has said whether it's accepted.
 const pending = 0
@@ -164,6 +215,16 @@ fn Model.change_runs(edit self, depot: Depot, voided: Int?, new: Run?) {
   self = next
 }
 
+fn Model.correct_part(edit self, depot: Depot, motor: Motor, limit: Int?, prior: Int?) {
+  (limit_km, prior_km) =
+    (limit.map(meters => Km.units(meters)), prior.map(meters => Km.units(meters)))
+  expect depot.correct_part(motor.serial(), limit_km, prior_km).status() == 200
+
+  was = @life(motor)
+  corrected = Life { limit: limit else was.limit, prior: prior else was.prior }
+  if corrected != was { @lives[motor].push(corrected) }
+}
+
 fn Model.apply(edit self, depot: Depot, step: Step) {
   match step {
     :swap(swap) => @change_swaps(depot, none, swap)
@@ -178,24 +239,48 @@ fn Model.apply(edit self, depot: Depot, step: Step) {
     :void_run(pick, new) => if not @runs.is_empty() {
       @change_runs(depot, @runs.keys()[pick % @runs.size], new)
     }
+    :correct_part(motor, limit, prior) => @correct_part(depot, motor, limit?.meters, prior?.meters)
   }
 }
 
-data Named is json.Json { serial: Text }
+data PastLife is Json { old_limit_km: Km, old_prior_km: Km }
+data PartShown is Json { total_km: Km, corrections: List<PastLife> }
 
-fn Model.expect_same(self, depot: Depot) {
-  for motor in Motor.all {
-    expect depot.total(motor.serial()).units == 1000 * @total(motor)
+fn Model.expect_same(self, depot: Depot, margin: Int) {
+  for motor, lives in @lives {
+    shown = json.decode<PartShown>(depot.supervisor.get("/parts/{motor.serial()}").body)
+    expect shown.total_km.units == @total(motor)
+    expect shown.corrections.map(past => Life {
+      limit: past.old_limit_km.units,
+      prior: past.old_prior_km.units,
+    }) == lives[..lives.size - 1]
   }
 
   for front in [Place.first_front, :second_front] {
-    (reply, expired) = (depot.release(front.tram), @expired(front.tram))
-    is_fit = expired.is_empty() and @held(front, last_hour) is not none
+    (reply, expired) = (depot.release(front.tram), @worn(front.tram, 0))
+    is_empty = @held(front, last_hour) is none
+    is_fit = expired.is_empty() and not is_empty
     expect reply.status() == if is_fit { 201 } else { 409 }
     if not is_fit {
-      expect json.decode<List<Named>>(reply.json_at("obstacles.expired")).map(part => part.serial)
-        == expired
+      expect reply.json_at("obstacles.expired") == json.encode(expired)
+      expect reply.json_at("obstacles.empty_positions") == if is_empty { `["front"]` } else { "[]" }
     }
+  }
+
+  report = depot.supervisor.get("/reports/near-limit?within_km={Km.units(margin)}")
+  expect report.json_at("trams") == json.encode(@report(margin))
+}
+
+fn new_model(depot: Depot) -> Model {
+  used = `{"serial":"USED","kind":"motor","limit_km":1500,"prior_km":500.001}`
+  expect depot.mechanic.post("/parts", used).status() == 201
+  new = Life { limit: 1_000_000, prior: 0 }
+  Model {
+    lives: Map.of_pairs([
+      (Motor.a, [new]),
+      (:b, [new]),
+      (:used, [Life { limit: 1_500_000, prior: 500_001 }]),
+    ]),
   }
 }
 
@@ -204,18 +289,46 @@ const first_steps: List<Step> = [
   :replace(:first_front, 1, :a),
   :log(Run { place: :first_front, start: 2, length: 4, speed: :fast }),
   :log(Run { place: :second_front, start: 5, length: 6, speed: :slow }),
+  :log(Run { place: :second_front, start: 0, length: 5, speed: :uneven }),
+  :replace(:second_front, 3, :used),
 ]
 
 type Steps = List<Step> where it.size <= 24
 
-test "the server agrees with a model, whatever is entered late or corrected" (steps: Steps) {
-  set_time_limit(120s)
+fn compare(steps: [Step], margin: Distance) {
   with_server(() => {
     depot = new_depot()
-    var model = Model {}
+    var model = new_model(depot)
     for step in first_steps + steps {
       model.apply(depot, step)
-      model.expect_same(depot)
+      model.expect_same(depot, margin.meters)
     }
   })
+}
+
+test "the server agrees with a model, whatever is entered late or corrected" (
+  steps: Steps,
+  margin: Distance,
+) {
+  set_time_limit(120s)
+  compare(steps, margin)
+}
+
+// Generated steps seldom land a total on its limit, or cut one run at both ends of a fitting.
+test "the server agrees with the model on a run that three parts share, and at a limit" {
+  compare(
+    [
+      :log(Run { place: :first_front, start: 6, length: 6, speed: :uneven }),
+      :replace(:first_front, 7, :b),
+      :replace(:second_front, 8, none),
+      :replace(:first_front, 11, :used),
+      :replace(:first_rear, 11, :b),
+      :correct_part(:b, :half, none),
+      :correct_part(:b, :double, :whole),
+      :void_run(3, Run { place: :first_front, start: 10, length: 1, speed: :uneven }),
+      :log(Run { place: :first_front, start: 11, length: 3, speed: :one_meter }),
+      :correct_part(:b, :double, none),
+    ],
+    :half,
+  )
 }

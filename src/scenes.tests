@@ -121,3 +121,8 @@ pub fn Depot.correct_run(self, id: Int, replacement: RunSent?) -> Reply {
   body = json.object().put("reason", "a slip").put("replacement", replacement).finish()
   @dispatcher.post("/runs/{id}/correction", body)
 }
+
+pub fn Depot.correct_part(self, serial: Str, limit_km: Km?, prior_km: Km?) -> Reply {
+  body = json.object().put("reason", "a slip").put("limit_km", limit_km).put("prior_km", prior_km)
+  @supervisor.post("/parts/{serial}/correction", body.finish())
+}
