@@ -40,6 +40,18 @@ test "a worn part blocks whichever tram it moves to, and taking it off isn't eno
   })
 }
 
+test "a release is recorded for its own tram, and a refusal records nothing" {
+  with_server(() => {
+    depot = new_depot()
+    _ = depot.swapped(SwapSent { tram: "T2", on: "A" })
+    expect depot.release("T1").status() == 409
+    released = depot.release("T2")
+
+    expect depot.mechanic.get("/trams/T1/releases").json_at("items") == "[]"
+    expect depot.mechanic.get("/trams/T2/releases").json_at("items") == "[{released.body}]"
+  })
+}
+
 test "a repeated key doesn't bring back a release from before the part expired" {
   with_server(() => {
     depot = new_depot()

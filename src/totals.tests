@@ -1,5 +1,5 @@
 import server/scenarios
-import ./scenes { SwapSent, day_run, february, new_depot, with_server }
+import ./scenes { RunSent, SwapSent, day_run, february, new_depot, with_server }
 
 with scenarios
 
@@ -46,4 +46,32 @@ test "a part that goes on and comes off during one run earns its share once" {
     _ = depot.swapped(SwapSent { off: "C", at: february(1, 22) })
     expect depot.total("A") == 6.25 and depot.total("B") == 18.75 and depot.total("C") == 75
   })
+}
+
+// The proof of a total takes these queries' answers on trust, so this puts a fitting's ends before,
+// on, within, between and after some runs. A part that never comes off has an `end` of 10.
+test "a part earns its hours of its own tram's runs, wherever its fitting begins and ends" {
+  set_time_limit(120s)
+  start = each(0..10)
+  end = each(start + 1..=10)
+  with_server(() => {
+    depot = new_depot()
+    _ = depot.correct_run(depot.logged(hours_run(3, 4, 777)), none)
+    _ = depot.logged(RunSent { ..hours_run(2, 7, 555), tram: "T2" })
+    for run in [hours_run(1, 3, 2), hours_run(3, 5, 20), hours_run(6, 8, 200)] {
+      _ = depot.logged(run)
+    }
+
+    _ = depot.swapped(SwapSent { on: "A", at: february(1, start) })
+    if end < 10 {
+      _ = depot.swapped(SwapSent { off: "A", at: february(1, end) })
+    }
+
+    km_by_hour = [0, 1, 1, 10, 10, 0, 100, 100, 0, 0]
+    expect depot.total("A").units == 1000 * km_by_hour[start..end].sum()
+  })
+}
+
+fn hours_run(start: Int, end: Int, km: Km) -> RunSent {
+  RunSent { started_at: february(1, start), ended_at: february(1, end), km }
 }
