@@ -65,6 +65,10 @@ pub fn mounts(edit tx: Tx, tram: Tram) -> List<Mount> {
       }
   }
 
+  claim if fails {
+    positions_of failed or parts_in failed or totals.stints failed
+  }
+
   positions = positions_of(edit tx, tram)
   fitted = parts_in(edit tx, positions)
   stints = totals.stints(edit tx, fitted.map(each => each.part.id.value))

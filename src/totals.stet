@@ -58,6 +58,8 @@ pub fn stints(edit tx: Tx, part_ids: [Int]) -> List<Stint> {
       and count_every_run(result, wholes, cuts)
   }
 
+  claim if fails { whole_runs failed or cut_runs failed }
+
   wholes = whole_runs(edit tx, part_ids)
   add_cuts(wholes, cut_runs(edit tx, part_ids))
 }
