@@ -18,6 +18,7 @@
 6. Only mechanics record swaps, only dispatchers log distance, and only supervisors release trams.
 7. Correcting a swap, a run or a part erases nothing: the first entry stays, with who changed it
    and why.
+8. The fittings, which rules 1 to 5 go by, are always those that follow from the swaps.
 
 ## Other rules
 - A part has used up its life when its total reaches its limit, and not only when it passes it.
@@ -36,5 +37,7 @@
 - The kind of a part or a position can't be changed once it has a fitting, past or present.
 - Trams, positions and parts are never deleted. A position's earlier settings aren't kept.
 - Any mechanic may correct any swap, and any dispatcher any run. No role outranks another.
+- A release goes by the records as they were when it began, so it doesn't count a run or a swap that
+  is saved while it's being checked.
 - A release ignores `Idempotency-Key`, and is checked afresh each time. So a retry may record two.
 - One request has at most 200 swaps or 200 positions.

@@ -72,24 +72,55 @@ as two runs, one on each side of the swap.
 void stays in the lists, with who voided it and why.
 
 ## What's proved, and what isn't
-Proved, for every input:
-- A release is saved only if, in what was just read about that tram, every part is under its limit
-  and no required position is empty. The obstacles list each expired part and no other, and there
-  are none for a tram that's fit.
-- From a tram's parts and their totals, the report picks those within the margin, and no others.
-- From a position's swaps, each part's fitting lasts until the next swap, and no two overlap.
-- A part's share of a run is within a meter of its share of the time. It's nothing if the part
-  wasn't there, and the whole run if it was there throughout. The shares on the two sides of a swap
-  add up exactly.
-- The check of a caller's role passes no other role.
+### Proved
+A proof can't see what a statement does. So these hold for any rows that the database returns, and
+that it returns the right ones is only tested.
+- **Releases.** On any route, a release is only saved if the same transaction has inspected that
+  tram, and found every part under its limit and no required position empty. Such a tram is
+  released, unless a statement fails. Any other gets 409, whose `obstacles` have each expired part
+  and each empty required position, and no others. Its `error` has each expired serial too.
+- **Inspections.** Each position that was read is shown with the part that was found there, that
+  part's limit and its total. `GET /trams/:number` gives the verdict and obstacles that a release
+  would.
+- **Totals.** A total is the part's prior distance, plus what it earned in each of its own fittings.
+  A fitting earns its share of every run of its tram's, provided that one query gives the sum of the
+  runs that lie wholly within it, and another gives the runs that it begins or ends in.
+- **Shares.** A part's share of a run is within a meter of its share of the time. It's nothing if
+  the part wasn't there, and the whole run if it was there throughout. However many swaps a position
+  has, its parts never earn more than the run between them, and they earn all of it if the position
+  was filled beforehand and has never been left empty.
+- **Fittings.** From a position's swaps, each part's fitting lasts until the next swap, and no two
+  overlap. Storing them isn't proved, but the database checks it.
+- **The report** inspects every tram that was read, and lists each part within the margin under its
+  own tram, and no other. Its order is only tested.
+- **Roles.** A route that asks for a mechanic, a dispatcher, a supervisor or the admin lets no other
+  role in. Finding a token's role is only tested.
 
-Checked by the database on every write: a serial is in one position at a time, a position has one
-part at a time, a part's kind is its position's, and a tram's runs don't overlap.
+### Checked by the compiler
+A statement can only write swaps or fittings with a mechanic in hand, runs with a dispatcher, and
+releases with a supervisor. None can truncate a table.
 
-Only tested: all of the SQL, including finding a tram's parts and adding up their totals; the wording
-of a refusal; corrections; which role each route asks for; and retries. The server is compared with
-a plain model over generated late entries and corrections, and mechanics race in simulation and
-through two real copies.
+### Checked by the database, at every commit
+These hold whichever route writes, and src/database.stet has them.
+- A serial is in one position at a time, a position has one part at a time, a part's kind is its
+  position's, and a tram's runs don't overlap.
+- The fittings are exactly those that follow from the swaps that aren't void, and those swaps don't
+  contradict each other.
+- No swap, run, part, part's correction or position is deleted. A swap or a run can only be changed
+  by voiding it, once, with who did that and why. A part only changes along with a new correction
+  that holds what it was, and that correction never changes.
+
+### Only tested
+- All of the SQL: finding a tram, its positions and its parts, the two queries for a fitting's runs,
+  and what each write saves. So it's only tested that a total doesn't depend on the order of entry.
+- That a correction saves the right replacement, caller and reason; the other refusals; which role
+  each route asks for; and retries.
+- Races. Swaps, runs, corrections and releases race in simulation, and all but new runs also race
+  through two real copies.
+
+The server is compared with a plain model, over generated late entries and corrections of swaps, runs
+and parts. That covers totals, releases and the report. The queries for a fitting's runs are also
+tried at each boundary, and each of the database's rules is sent writes that break it.
 
 slow/full_depot.py times 200 trams and 4,000 parts with ten years of history. There a release took
-40 ms, and the report 4 to 5 s.
+40 to 100 ms and the report 4 to 19 s, depending on the machine.
