@@ -86,6 +86,39 @@ test "a late swap goes in before one that was entered out of order" {
   })
 }
 
+test "a swap that's out of order can't take off a part that's on another tram" {
+  with_server(() => {
+    depot = new_depot()
+    _ = depot.swapped(SwapSent { tram: "T2", on: "B", at: february(1) })
+    removal = SwapSent { off: "B", on: "C", at: february(5), is_out_of_order: true }
+    refused = depot.swap(removal)
+    expect is_refused(refused, 409, "part_elsewhere")
+    expect refused.text_at("error")
+      == "Part B would be in two places, as it's also at front on tram T2."
+
+    // It's accepted along with the part's removal from that tram.
+    earlier = SwapSent { tram: "T2", off: "B", at: february(3) }
+    expect depot.swap_all([removal, earlier]).status() == 201
+    expect stored_fittings() == ["B T2 1 3", "C T1 5"]
+  })
+}
+
+test "a part that came off one tram can't have been on another just then" {
+  with_server(() => {
+    depot = new_depot()
+    removal = SwapSent { off: "B", at: february(5), is_out_of_order: true }
+    _ = depot.swapped(removal)
+
+    fit = SwapSent { tram: "T2", on: "B", at: february(4) }
+    for swap in [fit, SwapSent { ..removal, tram: "T2" }] {
+      refused = depot.swap(swap)
+      expect is_refused(refused, 409, "part_elsewhere") and refused.text_at("tram") == "T1"
+    }
+
+    expect depot.swap(SwapSent { ..fit, at: february(5) }).status() == 201
+  })
+}
+
 test "a corrected swap moves the mileage, and stays in the history" {
   with_server(() => {
     depot = new_depot()
