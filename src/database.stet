@@ -237,5 +237,34 @@ pub Migrations is db.Schema {
           from part where id = new.part_id)
         """,
     ).ignorable(),
+    // A part that comes off a position was there until then. If that swap is out of order there may
+    // be no fitting to say so, and part_in_one_position can't see it. These rules only judge what's
+    // written, so that a database that already has such a swap still starts, and can be corrected.
+    db.step(
+      "index_swap_by_removal",
+      "create index concurrently if not exists swap_by_removal on swap (off_part_id, happened_at)",
+    ),
+    db_rules.on_insert(
+      "removal_in_one_position",
+      "swap",
+      """
+        new.voided_at is not null or (
+          not exists (select 1 from fitting
+            where fitting.part_id = new.off_part_id and fitting.position_id <> new.position_id
+              and tstzrange(fitting.fitted_at, fitting.removed_at, '(]') @> new.happened_at)
+          and not exists (select 1 from swap other
+            where other.off_part_id = new.off_part_id and other.position_id <> new.position_id
+              and other.voided_at is null and other.happened_at = new.happened_at))
+        """,
+    ).ignorable(),
+    db_rules.on_insert("new_fitting_spans_no_removal", "fitting", spans_no_removal).ignorable(),
+    db_rules.on_update("changed_fitting_spans_no_removal", "fitting", spans_no_removal).ignorable(),
   ]
 }
+
+const spans_no_removal: Literal = """
+  not exists (select 1 from swap
+    where swap.off_part_id = new.part_id and swap.position_id <> new.position_id
+      and swap.voided_at is null
+      and tstzrange(new.fitted_at, new.removed_at, '(]') @> swap.happened_at)
+  """

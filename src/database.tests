@@ -30,11 +30,17 @@ fn depot_with_two_swaps() -> Depot {
   depot
 }
 
-fn add_swap(position_id: Int, day: Int, off: Int?, on: Int?) -> sql.Statement {
+fn add_swap(
+  position_id: Int,
+  day: Int,
+  off: Int?,
+  on: Int?,
+  is_out_of_order: Bool = false,
+) -> sql.Statement {
   """
     insert into swap
       (position_id, happened_at, off_part_id, on_part_id, is_out_of_order, recorded_by, recorded_at)
-    values ({position_id}, {february(day)}, {off}, {on}, false, 2, now())
+    values ({position_id}, {february(day)}, {off}, {on}, {is_out_of_order}, 2, now())
     """
 }
 
@@ -88,6 +94,39 @@ test "a position's swaps can't contradict each other" {
 
     // Here it's the next swap that no longer follows on.
     expect broken_by([add_swap(1, 3, 1, none), end_fitting(1, february(3))]) == "swap_follows_on"
+  })
+}
+
+// ## A part that comes off was in no other position
+
+fn add_removal(position_id: Int, day: Int, part_id: Int) -> sql.Statement {
+  add_swap(position_id, day, part_id, none, is_out_of_order: true)
+}
+
+test "a part can't come off one position while it's in another, or comes off another" {
+  with_server(() => {
+    _ = depot_with_two_swaps()
+    rule = "removal_in_one_position"
+    for day in [2, 5] { expect broken_by([add_removal(2, day, 1)]) == rule }
+    expect broken_by([add_removal(2, 9, 2)]) == rule
+    for day in [1, 6] { expect broken_by([add_removal(2, day, 1)]) is none }
+    expect broken_by([add_removal(3, 6, 1)]) == rule
+  })
+}
+
+test "a fitting can't be added or lengthened past its part's removal from another position" {
+  with_server(() => {
+    _ = depot_with_two_swaps()
+    expect broken_by([add_removal(2, 6, 1)]) is none
+    expect broken_by([void_swap(2), "delete from fitting where swap_id = 2", end_fitting(1, none)])
+      == "changed_fitting_spans_no_removal"
+
+    fit: sql.Statement = """
+      insert into fitting (swap_id, position_id, part_id, fitted_at)
+      select id, position_id, on_part_id, happened_at from swap where position_id = 3
+      """
+    expect broken_by([add_swap(3, 5, none, 1), fit]) == "new_fitting_spans_no_removal"
+    expect broken_by([add_swap(3, 6, none, 1), fit]) is none
   })
 }
 

@@ -74,6 +74,12 @@ fn Model.held(self, place: Place, hour: Int) -> Motor? {
   so_far.max_by(swap => swap.hour)?.on
 }
 
+// Whether any record has the motor there as that hour begins. One that comes off was there too.
+fn Model.was_at(self, motor: Motor, place: Place, hour: Int) -> Bool {
+  @held(place, hour - 1) == some(motor)
+    or @swaps.any((_, swap) => swap.place == place and swap.hour == hour and swap.off == motor)
+}
+
 fn Model.is_possible(self) -> Bool {
   swaps = @swaps.values()
   for swap in swaps {
@@ -86,7 +92,7 @@ fn Model.is_possible(self) -> Bool {
 
   for hour in 0..=last_hour {
     for motor in Motor.all {
-      if Place.all.count(place => @held(place, hour) == some(motor)) > 1 { return false }
+      if Place.all.count(place => @was_at(motor, place, hour)) > 1 { return false }
     }
 
     for tram in ["T1", "T2"] {
@@ -331,4 +337,16 @@ test "the server agrees with the model on a run that three parts share, and at a
     ],
     :half,
   )
+}
+
+// Nor do they often take one motor off two places. This tries it before, at and after each end of
+// a fitting, with the removal entered first or last, and then takes each swap back.
+test "the server agrees with the model on where a part can have come off" {
+  set_time_limit(120s)
+  hour = each(3..=7)
+  removal = Step.swap(Swap { place: :first_rear, hour, off: :b, on: none, is_out_of_order: true })
+  fit = Step.replace(:first_front, 4, :b)
+  unfit = Step.swap(Swap { place: :first_front, hour: 6, off: :b, on: none, is_out_of_order: true })
+  steps: List<Step> = each([fit, unfit, removal], [removal, unfit, fit])
+  compare(steps + [:void_swap(3, none), :void_swap(2, none)], :half)
 }
