@@ -27,8 +27,8 @@
 - A swap can't be in the future, and a run can't end there.
 - Two swaps at one position can't have the same time. A part may come off one position and go on
   another at the same time.
-- A part can't be fitted while the records have it elsewhere. Its removal has to be entered first,
-  or in the same request.
+- A part can't be fitted or taken off while the records have it elsewhere, even by a swap that's out
+  of order. Its removal from there has to be entered first, or in the same request.
 - Until the swap that's missing before an out-of-order one is entered, the part that was last
   recorded there earns the distance.
 - A run lasts at most 25 hours, covers at most 5,000 km, and may cross midnight.

@@ -104,6 +104,8 @@ releases with a supervisor. None can truncate a table.
 These hold whichever route writes, and src/database.stet has them.
 - A serial is in one position at a time, a position has one part at a time, a part's kind is its
   position's, and a tram's runs don't overlap.
+- A part doesn't come off one position while it's in another, or off two at once. This is checked
+  for each swap and fitting that's written, and not for those that are already stored.
 - The fittings are exactly those that follow from the swaps that aren't void, and those swaps don't
   contradict each other.
 - No swap, run, part, part's correction or position is deleted. A swap or a run can only be changed

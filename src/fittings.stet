@@ -43,18 +43,52 @@ fn add(mechanic: Mechanic, edit tx: Tx, position_id: Int, fitting: Fitting) {
     values ({fitting.swap_id}, {position_id}, {fitting.part_id}, {fitted_at}, {removed_at})
     on conflict do nothing returning swap_id
     """)
-  if added is not none { return }
+  if added is none {
+    elsewhere = row.required(tx.one<Int>("""
+      select position_id from {access.fittings()}
+      where part_id = {fitting.part_id}
+        and tstzrange(fitted_at, removed_at) && tstzrange({fitted_at}, {removed_at})
+      order by fitted_at limit 1
+      """))
+    fail in_two_places(edit tx, fitting.part_id, elsewhere)
+  }
 
-  elsewhere = row.required(tx.one<Int>("""
-    select position_id from {access.fittings()}
-    where part_id = {fitting.part_id}
-      and tstzrange(fitted_at, removed_at) && tstzrange({fitted_at}, {removed_at})
-    order by fitted_at limit 1
-    """))
-  fail refusals.conflict(
+  // A swap that's out of order can take the part off a position where it has no fitting yet.
+  removed_from = tx.one<Int>("""
+    select position_id from {access.swaps()}
+    where off_part_id = {fitting.part_id} and position_id <> {position_id}
+      and tstzrange({fitted_at}, {removed_at}, '(]') @> happened_at
+    order by happened_at limit 1
+    """)
+  if removed_from is some(elsewhere) { fail in_two_places(edit tx, fitting.part_id, elsewhere) }
+}
+
+data Sighting is Row { part_id: Int, position_id: Int }
+
+// Call this for new swaps, after `rebuild`. It fails with 409 if one of them takes off a part that
+// was in another position until then.
+pub fn check_removals(edit tx: Tx, swap_ids: [Int]) {
+  elsewhere = tx.one<Sighting>("""
+    select seen.part_id, seen.position_id
+    from {access.swaps()} cross join lateral (
+      select fitting.part_id, fitting.position_id from {access.fittings()}
+      where fitting.part_id = swap.off_part_id
+        and tstzrange(fitting.fitted_at, fitting.removed_at, '(]') @> swap.happened_at
+      union all
+      select swap.off_part_id, other.position_id from {access.swaps()} other
+      where other.off_part_id = swap.off_part_id and other.happened_at = swap.happened_at) seen
+    where swap.id = any({swap_ids}) and seen.position_id <> swap.position_id
+    order by swap.id, seen.position_id limit 1
+    """)
+    else return
+  fail in_two_places(edit tx, elsewhere.part_id, elsewhere.position_id)
+}
+
+fn in_two_places(edit tx: Tx, part_id: Int, other_position_id: Int) -> error.Error {
+  refusals.conflict(
     "part_elsewhere",
     `Part {serial} would be in two places, as it's also at {position} on tram {tram}.`,
-    place_names(edit tx, elsewhere) + [("serial", serial_of(edit tx, fitting.part_id))],
+    place_names(edit tx, other_position_id) + [("serial", serial_of(edit tx, part_id))],
   )
 }
 

@@ -139,6 +139,20 @@ test "a run's correction and a late swap during that run are both counted" {
   })
 }
 
+test "when a part is taken off one tram as it's recorded on another, only one is saved" {
+  set_time_limit(120s)
+  with_server(() => {
+    depot = new_depot()
+    removal = SwapSent { off: "A", at: february(5), is_out_of_order: true }
+    rival =
+      each(SwapSent { tram: "T2", on: "A", at: february(1) }, SwapSent { ..removal, tram: "T2" })
+
+    (first, second) = race(() => depot.swap(removal), () => depot.swap(rival))
+    expect [first, second].count(reply => reply.status() == 201) == 1
+    expect [first, second].count(reply => is_refused(reply, 409, "part_elsewhere")) == 1
+  })
+}
+
 // ## Against another correction
 
 test "when a swap is corrected twice at once, only one replacement is saved" {

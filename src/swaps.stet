@@ -100,6 +100,7 @@ fn record(
   }
 
   fittings.rebuild(mechanic, edit tx, position_ids)
+  fittings.check_removals(edit tx, ids)
   with_ids(edit tx, ids)
 }
 
