@@ -14,6 +14,14 @@ test "a serial is registered once, so a worn part can't come back as a new one" 
   })
 }
 
+test "a serial that a path can't hold isn't registered" {
+  with_server(() => {
+    mo = hire("mo", "mechanic")
+    expect mo.get("/parts/M%2F.%2F7").status() == 400
+    expect add_motor(mo, "M/./7").status() == 400
+  })
+}
+
 test "a limit is a positive distance, exact to the meter" {
   with_server(() => {
     mo = hire("mo", "mechanic")
