@@ -22,6 +22,28 @@ test "a serial that a path can't hold isn't registered" {
   })
 }
 
+// Every ending of up to `size` characters, out of a letter and those that mean something in a path.
+fn endings(size: Int) -> List<Text> {
+  if size == 0 { return [""] }
+  [""] + endings(size - 1).flat_map(rest => ["x{rest}", ".{rest}", "/{rest}"])
+}
+
+test "a serial is registered exactly when its part could be looked up and corrected" {
+  with_server(() => {
+    depot = new_depot()
+    for ending in endings(4) {
+      serial = "M{ending}"
+      in_path = serial.replace("/", "%2F")
+      is_reachable = depot.mechanic.get("/parts/{in_path}").status() == 404
+      expect add_motor(depot.mechanic, serial).status() == if is_reachable { 201 } else { 400 }
+      if is_reachable {
+        expect depot.mechanic.get("/parts/{in_path}").text_at("serial") == serial
+        expect depot.correct_part(in_path, 5, none).text_at("serial") == serial
+      }
+    }
+  })
+}
+
 test "a limit is a positive distance, exact to the meter" {
   with_server(() => {
     mo = hire("mo", "mechanic")
