@@ -34,6 +34,7 @@
 - A run lasts at most 25 hours, covers at most 5,000 km, and may cross midnight.
 - Serials, tram numbers and positions' names ignore case, and can't be changed. They have up to 64
   ASCII letters, digits, `-`, `_` and `.`, and a serial may have `/`, which is `%2F` in a path.
+  What's between its slashes, or after the last, can't be just `.` or `..`.
 - The kind of a part or a position can't be changed once it has a fitting, past or present.
 - Trams, positions and parts are never deleted. A position's earlier settings aren't kept.
 - Any mechanic may correct any swap, and any dispatcher any run. No role outranks another.

@@ -28,7 +28,12 @@ pub fn find(edit tx: Tx, serial: Str) -> Part {
 type LimitKm = Km where 0 < it <= 100_000_000, "must be over 0, and at most 100000000"
 type PriorKm = Km where 0 <= it <= 100_000_000, "must be 0 to 100000000"
 
-data NewPart is Json { serial: Serial, kind: Kind, limit_km: LimitKm, prior_km: PriorKm = 0 }
+// A path can't hold these, even with %2F. A swap takes any Serial, so that such a part can still
+// come off if it's already registered.
+type NewSerial = Serial
+  where not it.split('/').any(piece => piece is "." | ".."), "can't have just . or .. after a /"
+
+data NewPart is Json { serial: NewSerial, kind: Kind, limit_km: LimitKm, prior_km: PriorKm = 0 }
 
 fn add_part(mechanic: Mechanic, edit tx: Tx, new: NewPart) -> Created<Part> {
   part = tx.execute_one<Part>("""
