@@ -3,9 +3,23 @@
 ## Open questions
 - **May a tram be released with an empty position?** The spec only names expired parts. But then
   taking a worn brake off, and fitting nothing, would clear a tram. So an empty position blocks a
-  release too, unless a supervisor has marked that position as not required.
+  release too, unless a supervisor has marked that position as not required. That mark leaves no
+  record, so it can be set for one release and put back unseen. It could need a reason, and be kept.
+- **Should a swap that's known to be missing hold up a release?** Here it doesn't, and nothing warns
+  of it. If an out-of-order swap takes off a part that was never recorded there, the part that was
+  last recorded there earns the distance until the missing swap comes. So the part that came off can
+  go on another tram and be released, though it's really past its limit. Refusing that release
+  would be safer, but would keep a tram in until the paperwork is done.
+- **Should `is_out_of_order` end once the missing swap has come?** Here it lasts. So a later entry or
+  correction that contradicts that swap's `off` is taken as another gap, and moves the part's
+  distance to a different one. Without the mark it would be refused.
+- **Who earns what's run while a required position is recorded as empty?** Here nobody does. If a
+  brake comes off at 10:00 and the next goes on at 18:00, in a 160 km run from 06:00 to 22:00, each
+  earns 40 km, though the tram presumably stood still in between. Logging two runs avoids it. The
+  service could refuse such a run, or split it over the hours when the position was filled.
 - **Does a release lapse?** Here it records a decision at one moment. A part that expires afterward
-  blocks the next release and shows in the near-limit report, but nobody is alerted.
+  blocks the next release and shows in the near-limit report, but nobody is alerted. That includes
+  a part that expires by a run or a swap which is saved while the release is being checked.
 - **How close is "close to its limit"?** The supervisor says, and it's 5,000 km if they don't.
 
 ## What must always hold
@@ -29,8 +43,6 @@
   another at the same time.
 - A part can't be fitted or taken off while the records have it elsewhere, even by a swap that's out
   of order. Its removal from there has to be entered first, or in the same request.
-- Until the swap that's missing before an out-of-order one is entered, the part that was last
-  recorded there earns the distance.
 - A run lasts at most 25 hours, covers at most 5,000 km, and may cross midnight.
 - Serials, tram numbers and positions' names ignore case, and can't be changed. They have up to 64
   ASCII letters, digits, `-`, `_` and `.`, and a serial may have `/`, which is `%2F` in a path.
@@ -38,7 +50,5 @@
 - The kind of a part or a position can't be changed once it has a fitting, past or present.
 - Trams, positions and parts are never deleted. A position's earlier settings aren't kept.
 - Any mechanic may correct any swap, and any dispatcher any run. No role outranks another.
-- A release goes by the records as they were when it began, so it doesn't count a run or a swap that
-  is saved while it's being checked.
 - A release ignores `Idempotency-Key`, and is checked afresh each time. So a retry may record two.
 - One request has at most 200 swaps or 200 positions.

@@ -62,7 +62,9 @@ request are saved together or not at all, which lets two parts trade places.
 
 **Late swaps.** Give the swap its real time, and the totals follow. Each swap has to take off what
 the one before it put on. If an earlier swap at that position is still to be entered, mark yours
-`is_out_of_order`, and the earlier one will fit in when it comes.
+`is_out_of_order`, and the earlier one will fit in when it comes. Until then, the part that you took
+off has earned nothing there. If the records have it on another tram, enter its removal from that
+one first, or in the same request.
 
 **Daily mileage.** A run is a tram's distance for a day, with the times that it went out and came
 in. A swap during a run splits the distance in proportion to time. For an exact split, log the day
@@ -74,7 +76,8 @@ void stays in the lists, with who voided it and why.
 ## What's proved, and what isn't
 ### Proved
 A proof can't see what a statement does. So these hold for any rows that the database returns, and
-that it returns the right ones is only tested.
+that it returns the right ones is only tested. They also go by what has been entered: a total lacks
+the distance of a swap or a run that's still missing, and a release doesn't wait for one.
 - **Releases.** On any route, a release is only saved if the same transaction has inspected that
   tram, and found every part under its limit and no required position empty. Such a tram is
   released, unless a statement fails. Any other gets 409, whose `obstacles` have each expired part
@@ -106,8 +109,8 @@ These hold whichever route writes, and src/database.stet has them.
   position's, and a tram's runs don't overlap.
 - A part doesn't come off one position while it's in another, or off two at once. This is checked
   for each swap and fitting that's written, and not for those that are already stored.
-- The fittings are exactly those that follow from the swaps that aren't void, and those swaps don't
-  contradict each other.
+- The fittings are exactly those that follow from the swaps that aren't void. Each of those takes off
+  what the one before it put on, unless it's marked as out of order.
 - No swap, run, part, part's correction or position is deleted. A swap or a run can only be changed
   by voiding it, once, with who did that and why. A part only changes along with a new correction
   that holds what it was, and that correction never changes.
@@ -125,4 +128,5 @@ and parts. That covers totals, releases and the report. The queries for a fittin
 tried at each boundary, and each of the database's rules is sent writes that break it.
 
 slow/full_depot.py times 200 trams and 4,000 parts with ten years of history. There a release took
-40 to 100 ms and the report 4 to 19 s, depending on the machine.
+20 to 100 ms and the report 2 to 19 s, depending on the machine. The report slows with each run that
+a fitted part has made, and a request's limit is 30 s.
