@@ -55,14 +55,17 @@ pub fn add_motor(mechanic: TestClient, serial: Str, limit_km: Str = "1000") -> R
 
 pub data Depot { mechanic: TestClient, dispatcher: TestClient, supervisor: TestClient }
 
-// Has the trams T1 and T2, and the motors A, B and C, which each have a limit of 1,000 km.
-pub fn new_depot() -> Depot {
-  depot = Depot {
+pub fn hire_crew() -> Depot {
+  Depot {
     mechanic: hire("mo", "mechanic"),
     dispatcher: hire("di", "dispatcher"),
     supervisor: hire("sue", "supervisor"),
   }
+}
 
+// Has the trams T1 and T2, and the motors A, B and C, which each have a limit of 1,000 km.
+pub fn new_depot() -> Depot {
+  depot = hire_crew()
   for number in ["T1", "T2"] { expect add_tram(depot.supervisor, number).status() == 201 }
   for serial in ["A", "B", "C"] { expect add_motor(depot.mechanic, serial).status() == 201 }
   depot
