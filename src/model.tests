@@ -80,6 +80,8 @@ fn Model.was_at(self, motor: Motor, place: Place, hour: Int) -> Bool {
     or @swaps.any((_, swap) => swap.place == place and swap.hour == hour and swap.off == motor)
 }
 
+fn Model.is_open(self, swap: Swap) -> Bool { swap.off != @held(swap.place, swap.hour - 1) }
+
 fn Model.is_possible(self) -> Bool {
   swaps = @swaps.values()
   for swap in swaps {
@@ -87,7 +89,7 @@ fn Model.is_possible(self) -> Bool {
       return false
     }
 
-    if not swap.is_out_of_order and swap.off != @held(swap.place, swap.hour - 1) { return false }
+    if @is_open(swap) and not swap.is_out_of_order { return false }
   }
 
   for hour in 0..=last_hour {
@@ -103,36 +105,100 @@ fn Model.is_possible(self) -> Bool {
   true
 }
 
+fn Model.meters_in(self, tram: Str, hour: Int) -> Int {
+  @runs.values().filter(run => run.is_during(tram, hour)).sum(run => run.meters_in(hour))
+}
+
 fn Model.total(self, motor: Motor) -> Int {
   var meters = @life(motor).prior
   for hour in 0..=last_hour {
     for place in Place.all {
-      if @held(place, hour) != some(motor) { continue }
-      for _, run in @runs {
-        if run.is_during(place.tram, hour) { meters += run.meters_in(hour) }
-      }
+      if @held(place, hour) == some(motor) { meters += @meters_in(place.tram, hour) }
     }
   }
 
   meters
 }
 
-data Worn is Json { position: Text, serial: Text, limit_km: Km, total_km: Km, remaining_km: Km }
+// From each open swap that takes the motor off, it goes back until it meets another swap there.
+fn Model.unconfirmed(self, motor: Motor) -> Int {
+  var meters = 0
+  for _, swap in @swaps {
+    if swap.off != motor or not @is_open(swap) { continue }
+    for hour in reverse 0..swap.hour {
+      meters += @meters_in(swap.place.tram, hour)
+      if @swaps.any((_, other) => other.place == swap.place and other.hour == hour) { break }
+    }
+  }
 
-// The tram's parts that have at most `margin` left.
+  meters
+}
+
+data OpenSwap is Json { id: Int, tram: Text, position: Text, at: Moment }
+
+fn Model.open_swaps(self, motor: Motor) -> List<OpenSwap> {
+  found = @swaps.filter_map((id, swap) => {
+    if swap.off != motor or not @is_open(swap) { return none }
+    OpenSwap {
+      id,
+      tram: swap.place.tram,
+      position: swap.place.position,
+      at: february(1, swap.hour),
+    }
+  })
+
+  found.sorted_by(swap => swap.at)
+}
+
+data Worn is Json {
+  position: Text,
+  serial: Text,
+  limit_km: Km,
+  total_km: Km,
+  unconfirmed_km: Km,
+  remaining_km: Km,
+  open_swaps: List<OpenSwap>? = none,
+}
+
+fn Worn.least_left(self) -> Km { @remaining_km - @unconfirmed_km }
+
+// The tram's parts that may have no more than `margin` left.
 fn Model.worn(self, tram: Str, margin: Int) -> List<Worn> {
   Place.all.filter(place => place.tram == tram).filter_map(place => {
     motor = try @held(place, last_hour)
-    (limit, total) = (@life(motor).limit, @total(motor))
-    if limit - total > margin { return none }
+    (limit, total, unconfirmed) = (@life(motor).limit, @total(motor), @unconfirmed(motor))
+    if limit - total - unconfirmed > margin { return none }
     Worn {
       position: place.position,
       serial: motor.serial(),
       limit_km: Km.units(limit),
       total_km: Km.units(total),
+      unconfirmed_km: Km.units(unconfirmed),
       remaining_km: Km.units(limit - total),
     }
   })
+}
+
+data Obstacles is Json {
+  expired: List<Worn> = [],
+  unconfirmed: List<Worn> = [],
+  empty_positions: List<Text> = [],
+}
+
+// `front` is its tram's only required position.
+fn Model.obstacles(self, front: Place) -> Obstacles {
+  var found = Obstacles {}
+  for part in @worn(front.tram, 0) {
+    if part.total_km >= part.limit_km {
+      found.expired.push(part)
+    } else {
+      motor = Motor.from_name(part.serial.lower_ascii()) else panic("a serial is a motor's name")
+      found.unconfirmed.push(Worn { ..part, open_swaps: @open_swaps(motor) })
+    }
+  }
+
+  if @held(front, last_hour) is none { found.empty_positions.push(front.position) }
+  found
 }
 
 data Listed is Json { tram: Text, parts: List<Worn> }
@@ -140,10 +206,10 @@ data Listed is Json { tram: Text, parts: List<Worn> }
 fn Model.report(self, margin: Int) -> List<Listed> {
   trams = ["T1", "T2"].map(tram => Listed {
     tram,
-    parts: @worn(tram, margin).sorted_by(part => part.remaining_km),
+    parts: @worn(tram, margin).sorted_by(part => part.least_left()),
   })
 
-  trams.filter(each => not each.parts.is_empty()).sorted_by(each => each.parts[0].remaining_km)
+  trams.filter(each => not each.parts.is_empty()).sorted_by(each => each.parts[0].least_left())
 }
 
 // ## The same steps, on the server
@@ -250,12 +316,20 @@ fn Model.apply(edit self, depot: Depot, step: Step) {
 }
 
 data PastLife is Json { old_limit_km: Km, old_prior_km: Km }
-data PartShown is Json { total_km: Km, corrections: List<PastLife> }
+
+data PartShown is Json {
+  total_km: Km,
+  unconfirmed_km: Km,
+  open_swaps: List<OpenSwap>,
+  corrections: List<PastLife>,
+}
 
 fn Model.expect_same(self, depot: Depot, margin: Int) {
   for motor, lives in @lives {
     shown = json.decode<PartShown>(depot.supervisor.get("/parts/{motor.serial()}").body)
     expect shown.total_km.units == @total(motor)
+    expect shown.unconfirmed_km.units == @unconfirmed(motor)
+    expect shown.open_swaps == @open_swaps(motor)
     expect shown.corrections.map(past => Life {
       limit: past.old_limit_km.units,
       prior: past.old_prior_km.units,
@@ -263,13 +337,19 @@ fn Model.expect_same(self, depot: Depot, margin: Int) {
   }
 
   for front in [Place.first_front, :second_front] {
-    (reply, expired) = (depot.release(front.tram), @worn(front.tram, 0))
-    is_empty = @held(front, last_hour) is none
-    is_fit = expired.is_empty() and not is_empty
+    obstacles = @obstacles(front)
+    is_fit = obstacles == Obstacles {}
+    page = depot.supervisor.get("/trams/{front.tram}")
+    expect page.json_at("can_be_released") == "{is_fit}"
+    expect page.json_at("obstacles") == json.encode(obstacles)
+
+    reply = depot.release(front.tram)
     expect reply.status() == if is_fit { 201 } else { 409 }
     if not is_fit {
-      expect reply.json_at("obstacles.expired") == json.encode(expired)
-      expect reply.json_at("obstacles.empty_positions") == if is_empty { `["front"]` } else { "[]" }
+      expect reply.json_at("obstacles") == json.encode(obstacles)
+      for part in obstacles.expired + obstacles.unconfirmed {
+        expect reply.text_at("error").contains("part {part.serial} ")
+      }
     }
   }
 
@@ -349,4 +429,19 @@ test "the server agrees with the model on where a part can have come off" {
   unfit = Step.swap(Swap { place: :first_front, hour: 6, off: :b, on: none, is_out_of_order: true })
   steps: List<Step> = each([fit, unfit, removal], [removal, unfit, fit])
   compare(steps + [:void_swap(3, none), :void_swap(2, none)], :half)
+}
+
+// This takes a motor off a position that has no swap before it, one that's filled and one that's
+// empty, before, during and after a run. The motor then goes on the other tram.
+test "the server agrees with the model on what a part may have run before an open swap" {
+  set_time_limit(120s)
+  (place, hour) = (each(Place.first_front, :first_rear), each(0, 2, 4, 5, 6))
+  compare(
+    [
+      :swap(Swap { place, hour, off: :b, on: none, is_out_of_order: true }),
+      :replace(:second_front, 11, :b),
+      :replace(:first_front, 3, none),
+    ],
+    :half,
+  )
 }

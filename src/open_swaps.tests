@@ -57,3 +57,26 @@ test "a part that may have used up its life before an open swap blocks a release
     expect depot.release("T1").status() == 201
   })
 }
+
+// This goes by what really happened, and not by the rule for unconfirmed distance. Each brake was
+// on T1 for one day. A swap that was entered shows that both of its brakes were there.
+test "whichever swaps are missing, no part that a swap names has run more than it's shown to" {
+  set_time_limit(120s)
+  brakes: List<(Text, Km)> = [("G", 1), ("H", 10), ("X", 100), ("Y", 1_000)]
+  is_entered = List.filled_by(brakes.size + 1, _ => each(false, true))
+  with_server(() => {
+    depot = brake_depot()
+    for i, (_, km) in brakes { log_day(depot, "T1", i + 1, km) }
+    for i in 0..=brakes.size {
+      if not is_entered[i] { continue }
+      (off, on) = (brakes.get(i - 1).map(brake => brake.0), brakes.get(i).map(brake => brake.0))
+      _ = depot.swapped(SwapSent { off, on, at: may(i + 1), is_out_of_order: true })
+    }
+
+    for i, (serial, km) in brakes {
+      if is_entered[i] or is_entered[i + 1] {
+        expect depot.total(serial) + depot.unconfirmed(serial) >= km
+      }
+    }
+  })
+}

@@ -116,6 +116,10 @@ pub fn Depot.total(self, serial: Str) -> Km {
   json.decode<Km>(@supervisor.get("/parts/{serial}").json_at("total_km"))
 }
 
+pub fn Depot.unconfirmed(self, serial: Str) -> Km {
+  json.decode<Km>(@supervisor.get("/parts/{serial}").json_at("unconfirmed_km"))
+}
+
 pub fn Depot.release(self, tram: Str = "T1") -> Reply {
   @supervisor.post("/trams/{tram}/releases", "")
 }
