@@ -5,11 +5,6 @@
   taking a worn brake off, and fitting nothing, would clear a tram. So an empty position blocks a
   release too, unless a supervisor has marked that position as not required. That mark leaves no
   record, so it can be set for one release and put back unseen. It could need a reason, and be kept.
-- **Should a swap that's known to be missing hold up a release?** Here it doesn't, and nothing warns
-  of it. If an out-of-order swap takes off a part that was never recorded there, the part that was
-  last recorded there earns the distance until the missing swap comes. So the part that came off can
-  go on another tram and be released, though it's really past its limit. Refusing that release
-  would be safer, but would keep a tram in until the paperwork is done.
 - **Should `is_out_of_order` end once the missing swap has come?** Here it lasts. So a later entry or
   correction that contradicts that swap's `off` is taken as another gap, and moves the part's
   distance to a different one. Without the mark it would be refused.
@@ -23,7 +18,8 @@
 - **How close is "close to its limit"?** The supervisor says, and it's 5,000 km if they don't.
 
 ## What must always hold
-1. A tram is never released while a part on it has used up its life, and the refusal names each one.
+1. A tram is never released while a fitted part's total and unconfirmed distance together reach its
+   limit, and the refusal names each such part.
 2. One serial is never in two positions at once, even if mechanics submit together.
 3. One position never holds two parts at once, even if mechanics submit together.
 4. A part earns mileage only while it's fitted, on every tram that it has been on. Its total is the
@@ -33,6 +29,7 @@
 7. Correcting a swap, a run or a part erases nothing: the first entry stays, with who changed it
    and why.
 8. The fittings, which rules 1 to 5 go by, are always those that follow from the swaps.
+9. The report and a release always agree on a part's distances.
 
 ## Other rules
 - A part has used up its life when its total reaches its limit, and not only when it passes it.

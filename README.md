@@ -48,9 +48,9 @@ is `motor`, `brake` or `wheel`.
 | | `PUT /trams/:number/positions/:name` | `kind`, `is_required?`. Adds a position, or changes one |
 | | `POST /parts/:serial/correction` | `reason`, `kind?`, `limit_km?`, `prior_km?` |
 | | `POST /trams/:number/releases` | 201, or 409 with the `obstacles` |
-| | `GET /reports/near-limit?within_km=5000` | The trams that carry a part with that much left, or less |
+| | `GET /reports/near-limit?within_km=5000` | The trams that carry a part whose `remaining_km` less `unconfirmed_km` is that much or less, least first |
 | any of them | `GET /trams/:number` | Its parts, their totals, and whether it can be released |
-| | `GET /parts/:serial` | Its total, each fitting's share of that, and its corrections |
+| | `GET /parts/:serial` | Its total, each fitting's share of that, its `open_swaps` and its corrections |
 | | `GET /trams`, `/parts`, `/trams/:number/swaps`, `/runs` or `/releases` | A page of `items`. Pass its `next` as `?after=` |
 
 A refusal has an `error` in words, and most have a `code`. To retry a write safely, send it with an
@@ -62,9 +62,21 @@ request are saved together or not at all, which lets two parts trade places.
 
 **Late swaps.** Give the swap its real time, and the totals follow. Each swap has to take off what
 the one before it put on. If an earlier swap at that position is still to be entered, mark yours
-`is_out_of_order`, and the earlier one will fit in when it comes. Until then, the part that you took
-off has earned nothing there. If the records have it on another tram, enter its removal from that
-one first, or in the same request.
+`is_out_of_order`, and the earlier one will fit in when it comes. If the records have the part that
+you took off on another tram, enter its removal from that one first, or in the same request.
+
+**Open swaps.** A swap that isn't void is *open* while its `off` isn't what the position held just
+before. The records can't say when that part went on, so the service assumes the worst. A part's
+`unconfirmed_km` is the sum, over the open swaps that take it off, of what it would have earned there
+since the position's previous swap, or since before the tram's first run if there's none. It's shown
+beside every `total_km`, and isn't counted in that or in `remaining_km`. **A missing swap that no
+other swap reveals still can't be counted.**
+
+**Releases.** A release gets 409 `not_fit` if any of its `obstacles` has an entry:
+- `expired` has the fitted parts whose total has reached their limit.
+- `unconfirmed` has those that only reach it once `unconfirmed_km` is added, each with its
+  `open_swaps`, earliest first. Enter the swaps that are missing before those to settle it.
+- `empty_positions` has the required positions that are empty.
 
 **Daily mileage.** A run is a tram's distance for a day, with the times that it went out and came
 in. A swap during a run splits the distance in proportion to time. For an exact split, log the day
@@ -76,8 +88,8 @@ void stays in the lists, with who voided it and why.
 ## What's proved, and what isn't
 ### Proved
 A proof can't see what a statement does. So these hold for any rows that the database returns, and
-that it returns the right ones is only tested. They also go by what has been entered: a total lacks
-the distance of a swap or a run that's still missing, and a release doesn't wait for one.
+that it returns the right ones is only tested. They also go by what has been entered: a release
+doesn't wait for a missing run, or for a missing swap that no other swap reveals.
 - **Releases.** On any route, a release is only saved if the same transaction has inspected that
   tram, and found every part under its limit and no required position empty. Such a tram is
   released, unless a statement fails. Any other gets 409, whose `obstacles` have each expired part

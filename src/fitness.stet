@@ -1,29 +1,59 @@
 // Whether a tram may carry passengers, given what's on it.
+import format { Flat }
 import json { Json }
 import ./terms { Kind, Km }
 
-pub data FittedPart is Json { serial: Text, limit_km: Km, total_km: Km }
+// A swap that takes a part off a position where the records didn't have it.
+pub data OpenSwap is Json { id: Int, tram: Text, position: Text, at: Moment }
+
+// `unconfirmed_km` is the most that the part may have run before its open swaps, on top of its total.
+pub data FittedPart {
+  serial: Text,
+  limit_km: Km,
+  total_km: Km,
+  unconfirmed_km: Km,
+  open_swaps: List<OpenSwap> = [],
+}
+  where unconfirmed_km >= 0
+
+pub FittedPart is Json { skip open_swaps }
 
 // A position, and the part that's in it now.
 pub data Mount is Json { position: Text, kind: Kind, is_required: Bool, part: FittedPart? }
 
-// `remaining_km` is negative if the part is past its limit.
+// `remaining_km` only goes by the total, and is negative if the part is past its limit.
 pub data WornPart is Json {
   position: Text,
   serial: Text,
   limit_km: Km,
   total_km: Km,
+  unconfirmed_km: Km,
   remaining_km: Km,
 }
 
-pub data Obstacles is Json { expired: List<WornPart>, empty_positions: List<Text> }
+// What the part has left if it really ran all of its unconfirmed distance.
+pub fn WornPart.assured_km(self) -> Km { @remaining_km - @unconfirmed_km }
 
-pub fn Obstacles.is_empty(self) -> Bool { @expired.is_empty() and @empty_positions.is_empty() }
+pub data UnconfirmedPart is Json { worn: Flat<WornPart>, open_swaps: List<OpenSwap> }
 
-// Every part has life left, and no position that needs a part is without one.
+pub data Obstacles is Json {
+  expired: List<WornPart>,
+  unconfirmed: List<UnconfirmedPart>,
+  empty_positions: List<Text>,
+}
+
+pub fn Obstacles.is_empty(self) -> Bool {
+  @expired.is_empty() and @unconfirmed.is_empty() and @empty_positions.is_empty()
+}
+
+// Every part has life left even at the worst, and no position that needs a part is without one.
 pub spec fn is_fit(mounts: [Mount]) -> Bool {
   every mount in mounts {
-    if mount.part is some(part) { part.total_km < part.limit_km } else { not mount.is_required }
+    if mount.part is some(part) {
+      part.total_km + part.unconfirmed_km < part.limit_km
+    } else {
+      not mount.is_required
+    }
   }
 }
 
@@ -33,40 +63,47 @@ pub spec fn describes(worn: WornPart, mount: Mount) -> Bool {
     and worn.serial == part.serial
     and worn.limit_km == part.limit_km
     and worn.total_km == part.total_km
+    and worn.unconfirmed_km == part.unconfirmed_km
     and worn.remaining_km == part.limit_km - part.total_km
 }
 
-// Returns the parts that have at most `within_km` left, including any that are past their limit.
+fn FittedPart.worn_at(self, position: Str) -> WornPart {
+  WornPart {
+    position,
+    serial: @serial,
+    limit_km: @limit_km,
+    total_km: @total_km,
+    unconfirmed_km: @unconfirmed_km,
+    remaining_km: @limit_km - @total_km,
+  }
+}
+
+// Returns the parts that may have no more than `within_km` left, including any that are past their
+// limit.
 pub fn worn_parts(mounts: [Mount], within_km: Km) -> List<WornPart> {
   claim every mount in mounts {
-    if mount.part is some(part) and part.total_km + within_km >= part.limit_km {
+    if mount.part is some(part) and part.total_km + part.unconfirmed_km + within_km >= part.limit_km {
       any worn in result { describes(worn, mount) }
     }
   }
 
   claim every worn in result {
-    worn.remaining_km <= within_km and any mount in mounts { describes(worn, mount) }
+    worn.remaining_km - worn.unconfirmed_km <= within_km
+      and any mount in mounts { describes(worn, mount) }
   }
 
   var found = List<WornPart>()
   for mount in mounts {
     part = mount.part else continue
-    remaining_km = part.limit_km - part.total_km
-    if remaining_km > within_km { continue }
-    found.push(WornPart {
-      position: mount.position,
-      serial: part.serial,
-      limit_km: part.limit_km,
-      total_km: part.total_km,
-      remaining_km,
-    })
+    worn = part.worn_at(mount.position)
+    if worn.assured_km() <= within_km { found.push(worn) }
   }
 
   found
 }
 
-// Each part that has used up its life is named, and no other. So is each position that needs a
-// part and has none.
+// Each part that has used up its life is named as expired, and no other. Each other part that may
+// have is named as unconfirmed. So is each position that needs a part and has none, as empty.
 pub spec fn are_named(obstacles: Obstacles, mounts: [Mount]) -> Bool {
   names_expired = every mount in mounts {
     if mount.part is some(part) and part.total_km >= part.limit_km {
@@ -76,6 +113,21 @@ pub spec fn are_named(obstacles: Obstacles, mounts: [Mount]) -> Bool {
 
   names_only_expired = every worn in obstacles.expired {
     worn.total_km >= worn.limit_km and any mount in mounts { describes(worn, mount) }
+  }
+
+  names_unconfirmed = every mount in mounts {
+    if mount.part is some(part) and is_in_doubt(part) {
+      any each in obstacles.unconfirmed { describes(each.worn.value, mount) }
+    }
+  }
+
+  names_only_unconfirmed = every each in obstacles.unconfirmed {
+    any mount in mounts {
+      describes(each.worn.value, mount)
+        and mount.part is some(part)
+        and is_in_doubt(part)
+        and each.open_swaps == part.open_swaps
+    }
   }
 
   names_empty = every mount in mounts {
@@ -88,13 +140,28 @@ pub spec fn are_named(obstacles: Obstacles, mounts: [Mount]) -> Bool {
     }
   }
 
-  names_expired and names_only_expired and names_empty and names_only_empty
+  names_expired and names_only_expired and names_unconfirmed and names_only_unconfirmed and names_empty and names_only_empty
+}
+
+spec fn is_in_doubt(part: FittedPart) -> Bool {
+  part.total_km < part.limit_km <= part.total_km + part.unconfirmed_km
 }
 
 pub fn obstacles(mounts: [Mount]) -> Obstacles {
   claim result.is_empty() == is_fit(mounts)
   claim are_named(result, mounts)
 
+  var expired = List<WornPart>(), unconfirmed = List<UnconfirmedPart>()
+  for mount in mounts {
+    part = mount.part else continue
+    worn = part.worn_at(mount.position)
+    if worn.remaining_km <= 0 {
+      expired.push(worn)
+    } else if worn.assured_km() <= 0 {
+      unconfirmed.push(UnconfirmedPart { worn: Flat(worn), open_swaps: part.open_swaps })
+    }
+  }
+
   empty = mounts.filter(mount => mount.is_required and mount.part is none)
-  Obstacles { expired: worn_parts(mounts, 0), empty_positions: empty.map(mount => mount.position) }
+  Obstacles { expired, unconfirmed, empty_positions: empty.map(mount => mount.position) }
 }

@@ -8,14 +8,14 @@ import ./access
 import ./fitness { FittedPart, Mount, Obstacles }
 import ./parts { Part }
 import ./terms { Label }
-import ./totals { Stint }
+import ./totals { Stint, Wear }
 import ./trams { Position, Tram }
 
 pub fn add_routes(edit router: http.Router<Text>) { router.query("GET /trams/:number", show_tram) }
 
 data Fitted is Row { position_id: Int, part: Part }
 
-// Whether the mount shows this position, and the part that was found there with its whole total.
+// Whether the mount shows this position, and the part that was found there with its distances.
 spec fn shows(mount: Mount, position: Position, fitted: [Fitted], stints: [Stint]) -> Bool {
   mount.position == position.name
     and mount.kind == position.kind
@@ -26,6 +26,7 @@ spec fn shows(mount: Mount, position: Position, fitted: [Fitted], stints: [Stint
           and part.serial == each.part.serial
           and part.limit_km == each.part.limit_km
           and part.total_km.units == totals.total_meters(each.part, stints)
+          and part.unconfirmed_km.units == totals.unconfirmed_meters(each.part, stints)
       }
     } else {
       every each in fitted { each.position_id != position.id.value }
@@ -52,7 +53,7 @@ pub fn mounts(edit tx: Tx, tram: Tram) -> List<Mount> {
       and every i in 0..positions.size { shows(result[i], positions[i], fitted, stints) }
   }
 
-  // No part that has used up its life can be on a tram that looks fit.
+  // No part that has used up its life, or may have, can be on a tram that looks fit.
   claim if succeeds and fitness.is_fit(result) {
     last positions_of returned positions
       and last parts_in returned fitted
@@ -61,6 +62,9 @@ pub fn mounts(edit tx: Tx, tram: Tram) -> List<Mount> {
         if has_one_part_in_each(fitted)
             and positions.any(held => held.id.value == each.position_id) {
           totals.total_meters(each.part, stints) < each.part.limit_km.units
+            and totals.total_meters(each.part, stints)
+                + totals.unconfirmed_meters(each.part, stints)
+              < each.part.limit_km.units
         }
       }
   }
@@ -77,12 +81,15 @@ pub fn mounts(edit tx: Tx, tram: Tram) -> List<Mount> {
     position: position.name,
     kind: position.kind,
     is_required: position.is_required,
-    part: fitted.first_where(each => each.position_id == position.id.value).map(each => FittedPart {
-      serial: each.part.serial,
-      limit_km: each.part.limit_km,
-      total_km: totals.total_km(each.part, stints),
-    }),
+    part: fitted
+      .first_where(each => each.position_id == position.id.value)
+      .map(each => fitted_part(each.part, stints)),
   })
+}
+
+fn fitted_part(part: Part, stints: [Stint]) -> FittedPart {
+  Wear { total_km, unconfirmed_km, open_swaps } = totals.wear(part, stints)
+  FittedPart { serial: part.serial, limit_km: part.limit_km, total_km, unconfirmed_km, open_swaps }
 }
 
 fn positions_of(edit tx: Tx, tram: Tram) -> List<Position> {

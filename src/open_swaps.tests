@@ -5,6 +5,7 @@ import time
 import server/scenarios
 import ./scenes { Depot, RunSent, SwapSent, hire_crew, is_refused, with_server }
 import ./terms { Km }
+import ./fitness
 
 with scenarios
 
@@ -49,12 +50,95 @@ fn move_unrecorded_brake(depot: Depot) -> Int {
   marked
 }
 
+// The two swaps that are missing before the marked one.
+fn g_to_x() -> SwapSent { SwapSent { off: "G", on: "X", at: may(3) } }
+fn x_to_w() -> SwapSent { SwapSent { off: "X", on: "W", at: may(4) } }
+
+// A part's total, and its unconfirmed distance.
+fn distances(depot: Depot, serial: Str) -> (Km, Km) {
+  (depot.total(serial), depot.unconfirmed(serial))
+}
+
+fn open_swap_ids(depot: Depot, serial: Str) -> List<Int> {
+  listed = depot.mechanic.get("/parts/{serial}").json_at("open_swaps")
+  json.decode<List<fitness.OpenSwap>>(listed).map(swap => swap.id)
+}
+
 test "a part that may have used up its life before an open swap blocks a release" {
   with_server(() => {
     depot = brake_depot()
     _ = move_unrecorded_brake(depot)
-    expect depot.release("T2").status() == 409
+    expect distances(depot, "W") == (300, 700)
+    expect distances(depot, "G") == (700, 0) and distances(depot, "H") == (100, 0)
+
+    refused = depot.release("T2")
+    expect is_refused(refused, 409, "not_fit")
+    expect refused.text_at("error")
+      == "Tram T2 can't be released: part W at front may have used up its life."
+    worn = `"position":"front","serial":"W","limit_km":1000.000,"total_km":300.000,`
+      + `"unconfirmed_km":700.000,"remaining_km":700.000`
+    open = `"open_swaps":[{"id":2,"tram":"T1","position":"front","at":"2026-05-05T14:00:00.000Z"}]`
+    expect refused.json_at("obstacles.expired") == "[]"
+    expect refused.json_at("obstacles.unconfirmed") == "[\{{worn},{open}}]"
+
     expect depot.release("T1").status() == 201
+    report = depot.supervisor.get("/reports/near-limit?within_km=0")
+    expect report.int_at("trams.size") == 1 and report.text_at("trams.0.tram") == "T2"
+    expect report.json_at("trams.0.parts") == "[\{{worn}}]"
+  })
+}
+
+test "a part with an open swap passes with a meter to spare, and is only ever in one list" {
+  with_server(() => {
+    depot = brake_depot()
+    _ = move_unrecorded_brake(depot)
+    _ = depot.correct_part("W", 1_000.001, none)
+    expect depot.release("T2").status() == 201
+    _ = depot.correct_part("W", 1_000, none)
+    expect is_refused(depot.release("T2"), 409, "not_fit")
+
+    _ = depot.correct_part("W", 300, none)
+    refused = depot.release("T2")
+    expect refused.json_at("obstacles.expired.0.unconfirmed_km") == "700.000"
+    expect refused.json_at("obstacles.unconfirmed") == "[]"
+  })
+}
+
+test "unconfirmed distance shrinks as the missing swaps come in" {
+  with_server(() => {
+    depot = brake_depot()
+    marked = move_unrecorded_brake(depot)
+    _ = depot.swapped(g_to_x())
+    expect distances(depot, "W") == (300, 500) and open_swap_ids(depot, "W") == [marked]
+    expect depot.release("T2").status() == 201
+
+    _ = depot.swapped(x_to_w())
+    expect distances(depot, "W") == (600, 0) and open_swap_ids(depot, "W").is_empty()
+    expect distances(depot, "G") == (200, 0) and distances(depot, "X") == (200, 0)
+  })
+}
+
+test "a position's first swap goes back to before the first run, and open swaps add up" {
+  with_server(() => {
+    depot = brake_depot()
+    log_day(depot, "T3", 2, 200)
+    first = depot.swapped(SwapSent { tram: "T3", off: "Z", at: may(4), is_out_of_order: true })
+    expect distances(depot, "Z") == (0, 200)
+    log_day(depot, "T3", 3, 150)
+    expect distances(depot, "Z") == (0, 350)
+
+    log_day(depot, "T4", 5, 50)
+    second = depot.swapped(SwapSent { tram: "T4", off: "Z", at: may(6), is_out_of_order: true })
+    expect distances(depot, "Z") == (0, 400) and open_swap_ids(depot, "Z") == [first, second]
+  })
+}
+
+test "an open swap at the earliest time that can be sent, on a tram with no runs, adds nothing" {
+  with_server(() => {
+    depot = brake_depot()
+    at = json.decode<Moment>(each(`"0000-01-01T00:00:00Z"`, `"0001-01-01T00:00:00Z"`))
+    id = depot.swapped(SwapSent { off: "Z", at, is_out_of_order: true })
+    expect distances(depot, "Z") == (0, 0) and open_swap_ids(depot, "Z") == [id]
   })
 }
 

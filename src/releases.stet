@@ -7,7 +7,7 @@ import server/owned
 import server/row
 import server/verbs { Verbs }
 import ./access { Supervisor }
-import ./fitness { Mount, Obstacles }
+import ./fitness { Mount, Obstacles, WornPart }
 import ./inspection
 import ./terms { Label }
 import ./trams { Tram }
@@ -61,21 +61,27 @@ data Refusal is Json { error: Text, code: Text, obstacles: Obstacles }
 // The parts are named in its words too, for a client that only shows those.
 spec fn explains(sent: Refusal, mounts: [Mount]) -> Bool {
   fitness.are_named(sent.obstacles, mounts)
-    and every part in sent.obstacles.expired { sent.error.contains(part.serial) }
+    and (every part in sent.obstacles.expired { sent.error.contains(part.serial) })
+    and every part in sent.obstacles.unconfirmed { sent.error.contains(part.worn.value.serial) }
 }
 
 fn refusal(tram: Tram, obstacles: Obstacles) -> Refusal {
   claim every part in obstacles.expired { result.error.contains(part.serial) }
+  claim every part in obstacles.unconfirmed { result.error.contains(part.worn.value.serial) }
 
-  reasons = obstacles.expired.map(
-    part => "part {part.serial} at {part.position} has used up its life"
-  ) + obstacles.empty_positions.map(position => "{position} is empty")
+  expired = obstacles.expired.map(part => "{name_of(part)} has used up its life")
+  unconfirmed =
+    obstacles.unconfirmed.map(part => "{name_of(part.worn.value)} may have used up its life")
+  empty = obstacles.empty_positions.map(position => "{position} is empty")
+  reasons = expired + unconfirmed + empty
   Refusal {
     error: "Tram {tram.number} can't be released: {reasons.join(", ")}.",
     code: "not_fit",
     obstacles,
   }
 }
+
+fn name_of(part: WornPart) -> Text { "part {part.serial} at {part.position}" }
 
 fn list_releases(
   _: SignedIn<Text>,

@@ -19,7 +19,8 @@ test "a tram is released until a part has run its last meter, and the refusal na
       == "Tram T1 can't be released: part A at front has used up its life, "
         + "part B at rear has used up its life."
     expect refused.json_at("obstacles.expired.0")
-      == `{"position":"front","serial":"A","limit_km":1000.000,"total_km":1000.000,"remaining_km":0.000}`
+      == `{"position":"front","serial":"A","limit_km":1000.000,"total_km":1000.000,`
+        + `"unconfirmed_km":0.000,"remaining_km":0.000}`
 
     listed = depot.dispatcher.get("/trams/T1/releases")
     expect listed.int_at("items.size") == 1 and listed.int_at("items.0.released_by") == 4

@@ -35,7 +35,8 @@ fn near_limit(_: Supervisor, edit tx: Tx, margin: Margin) -> NearLimit {
 spec fn lists_each_worn_part(listed: [WornTram], fleet: [Inspected], within_km: Km) -> Bool {
   every each in fleet {
     every mount in each.mounts {
-      if mount.part is some(part) and part.total_km + within_km >= part.limit_km {
+      if mount.part is some(part)
+          and part.total_km + part.unconfirmed_km + within_km >= part.limit_km {
         any worn in listed {
           worn.tram == each.tram.number
             and any shown in worn.parts { fitness.describes(shown, mount) }
@@ -49,14 +50,14 @@ spec fn lists_nothing_else(listed: [WornTram], fleet: [Inspected], within_km: Km
   every worn in listed {
     worn.parts.size > 0 and any each in fleet {
       worn.tram == each.tram.number and every shown in worn.parts {
-        shown.remaining_km <= within_km
+        shown.remaining_km - shown.unconfirmed_km <= within_km
           and any mount in each.mounts { fitness.describes(shown, mount) }
       }
     }
   }
 }
 
-// The part with the least left comes first, and so does its tram.
+// The part that may have the least left comes first, and so does its tram.
 fn worn_trams(fleet: [Inspected], within_km: Km) -> List<WornTram> {
   claim lists_each_worn_part(result, fleet, within_km)
   claim lists_nothing_else(result, fleet, within_km)
@@ -64,11 +65,11 @@ fn worn_trams(fleet: [Inspected], within_km: Km) -> List<WornTram> {
   var found = List<WornTram>()
   for each in fleet {
     var parts = fitness.worn_parts(each.mounts, within_km)
-    parts.sort_by(part => part.remaining_km)
+    parts.sort_by(part => part.assured_km())
     if not parts.is_empty() { found.push(WornTram { tram: each.tram.number, parts }) }
   }
 
-  found.sort_by(worn => worn.parts[0].remaining_km)
+  found.sort_by(worn => worn.parts[0].assured_km())
   found
 }
 

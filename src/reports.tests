@@ -43,3 +43,19 @@ test "an expired part is in the report while it's on a tram, and not once it's o
     expect listed(depot, "").is_empty()
   })
 }
+
+test "the report picks and orders parts by what's left after their unconfirmed distance" {
+  with_server(() => {
+    depot = new_depot()
+    _ = depot.logged(day_run(1, 700))
+    _ = depot.swapped(SwapSent { off: "A", on: "B", at: february(2), is_out_of_order: true })
+    _ = depot.swapped(SwapSent { tram: "T2", on: "C", at: february(2) })
+    _ = depot.logged(day_run(2, 500))
+    _ = depot.logged(day_run(2, 200, "T2"))
+    _ = depot.swapped(SwapSent { tram: "T2", position: "rear", on: "A" })
+
+    expect listed(depot, "") == ["T2 A 1000.000", "T2 C 800.000", "T1 B 500.000"]
+    expect listed(depot, "?within_km=300") == ["T2 A 1000.000"]
+    expect listed(depot, "?within_km=299.999").is_empty()
+  })
+}
