@@ -164,3 +164,24 @@ test "whichever swaps are missing, no part that a swap names has run more than i
     }
   })
 }
+
+test "a swap that's no longer open can't be contradicted, but can be voided and entered afresh" {
+  with_server(() => {
+    depot = brake_depot()
+    marked = move_unrecorded_brake(depot)
+    _ = depot.swapped(g_to_x())
+    closing = depot.swapped(x_to_w())
+
+    for is_out_of_order in [false, true] {
+      contradiction = SwapSent { off: "W", on: "Y", at: may(4, 3), is_out_of_order }
+      expect is_refused(depot.swap(contradiction), 409, "position_taken")
+    }
+
+    expect is_refused(depot.correct_swaps([closing], []), 409, "position_taken")
+    expect distances(depot, "W") == (600, 0)
+    expect depot.mechanic.get("/trams/T1/swaps").json_at("items.0.is_out_of_order") == "true"
+
+    expect depot.correct_swaps([closing, marked], [marked_swap()]).status() == 200
+    expect distances(depot, "W") == (300, 500)
+  })
+}
