@@ -82,6 +82,10 @@ fn Model.was_at(self, motor: Motor, place: Place, hour: Int) -> Bool {
 
 fn Model.is_open(self, swap: Swap) -> Bool { swap.off != @held(swap.place, swap.hour - 1) }
 
+fn Model.opens_a_swap_of(self, before: Model) -> Bool {
+  @swaps.any((id, swap) => before.swaps.has(id) and not before.is_open(swap) and @is_open(swap))
+}
+
 fn Model.is_possible(self) -> Bool {
   swaps = @swaps.values()
   for swap in swaps {
@@ -254,8 +258,8 @@ fn Model.change_swaps(edit self, depot: Depot, voided: Int?, new: Swap?) {
   if new is some(swap) { next.swaps[pending] = swap }
   sent: List<SwapSent> = if new is some(swap) { [swap.sent()] } else { [] }
   reply = if voided is some(id) { depot.correct_swaps([id], sent) } else { depot.swap_all(sent) }
-  expect reply.status()
-    == if not next.is_possible() { 409 } else if voided is none { 201 } else { 200 }
+  is_allowed = next.is_possible() and not next.opens_a_swap_of(self)
+  expect reply.status() == if not is_allowed { 409 } else if voided is none { 201 } else { 200 }
   if reply.status() == 409 { return }
 
   if next.swaps.swap_remove(pending) is some(swap) {
@@ -444,4 +448,13 @@ test "the server agrees with the model on what a part may have run before an ope
     ],
     :half,
   )
+}
+
+// Here the marked swap is open at first, or never was. Each step after that would open it.
+test "the server agrees with the model on what would open a saved swap" {
+  marked =
+    Step.swap(Swap { place: :first_front, hour: 5, off: :b, on: none, is_out_of_order: true })
+  fit = Step.replace(:first_front, 3, :b)
+  steps: List<Step> = each([marked, fit, :void_swap(3, none)], [fit, marked, :void_swap(2, none)])
+  compare(steps + [:replace(:first_front, 4, :a), :replace(:first_front, 4, none)], :half)
 }

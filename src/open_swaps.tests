@@ -185,3 +185,47 @@ test "a swap that's no longer open can't be contradicted, but can be voided and 
     expect distances(depot, "W") == (300, 500)
   })
 }
+
+// `off` and `on` pick from a list of brakes, where -1 is no brake.
+type Change = enter(day: Int, off: Int, on: Int) | void(index: Int)
+
+// Gives the tram a history with no open swap, and then tries the change. Returns the code of the
+// refusal, if any.
+fn refusal_of(depot: Depot, change: Change, tram: Str, brakes: [Text], is_marked: Bool) -> Text? {
+  history = depot.swap_all([
+    SwapSent { tram, on: brakes[0], at: may(2), is_out_of_order: is_marked },
+    SwapSent { tram, off: brakes[0], on: brakes[1], at: may(4), is_out_of_order: is_marked },
+    SwapSent { tram, off: brakes[1], at: may(6), is_out_of_order: is_marked },
+  ])
+  expect history.status() == 201
+
+  reply = match change {
+    :enter(day, off, on) => depot.swap(SwapSent {
+      tram,
+      off: brakes.get(off),
+      on: brakes.get(on),
+      at: may(day),
+      is_out_of_order: true,
+    })
+    :void(index) => depot.correct_swaps([history.int_at("swaps.{index}.id")], [])
+  }
+
+  if reply.status() < 300 { none } else { reply.text_at("code") }
+}
+
+test "a mark on a swap that isn't open makes no difference to what's refused" {
+  set_time_limit(120s)
+  change: Change = if each(true, false) {
+    :enter(each(1, 3, 5), each(-1..2), each(-1..3))
+  } else {
+    :void(each(0..3))
+  }
+
+  if change is :enter(_, -1, -1) { return }  // That isn't a swap.
+
+  with_server(() => {
+    depot = brake_depot()
+    expect refusal_of(depot, change, "T1", ["G", "H", "W"], is_marked: true)
+      == refusal_of(depot, change, "T2", ["X", "Y", "Z"], is_marked: false)
+  })
+}
