@@ -5,9 +5,6 @@
   taking a worn brake off, and fitting nothing, would clear a tram. So an empty position blocks a
   release too, unless a supervisor has marked that position as not required. That mark leaves no
   record, so it can be set for one release and put back unseen. It could need a reason, and be kept.
-- **Should `is_out_of_order` end once the missing swap has come?** Here it lasts. So a later entry or
-  correction that contradicts that swap's `off` is taken as another gap, and moves the part's
-  distance to a different one. Without the mark it would be refused.
 - **Who earns what's run while a required position is recorded as empty?** Here nobody does. If a
   brake comes off at 10:00 and the next goes on at 18:00, in a 160 km run from 06:00 to 22:00, each
   earns 40 km, though the tram presumably stood still in between. Logging two runs avoids it. The
@@ -30,6 +27,7 @@
    and why.
 8. The fittings, which rules 1 to 5 go by, are always those that follow from the swaps.
 9. The report and a release always agree on a part's distances.
+10. A saved swap that isn't open never becomes open.
 
 ## Other rules
 - A part has used up its life when its total reaches its limit, and not only when it passes it.

@@ -72,6 +72,10 @@ since the position's previous swap, or since before the tram's first run if ther
 beside every `total_km`, and isn't counted in that or in `remaining_km`. **A missing swap that no
 other swap reveals still can't be counted.**
 
+`is_out_of_order` only excuses a swap for as long as it has been open. An entry or a correction that
+would open a saved swap is refused, just as if that swap had no mark, though lists show the mark as it
+was entered. To reopen a swap, void it and enter a marked replacement in the same correction.
+
 **Releases.** A release gets 409 `not_fit` if any of its `obstacles` has an entry:
 - `expired` has the fitted parts whose total has reached their limit.
 - `unconfirmed` has those that only reach it once `unconfirmed_km` is added, each with its

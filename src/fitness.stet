@@ -6,15 +6,15 @@ import ./terms { Kind, Km }
 // A swap that takes a part off a position where the records didn't have it.
 pub data OpenSwap is Json { id: Int, tram: Text, position: Text, at: Moment }
 
-// `unconfirmed_km` is the most that the part may have run before its open swaps, on top of its total.
+// `unconfirmed_km` is the most that the part may have run before its open swaps, on top of its
+// total.
 pub data FittedPart {
   serial: Text,
   limit_km: Km,
   total_km: Km,
   unconfirmed_km: Km,
   open_swaps: List<OpenSwap> = [],
-}
-  where unconfirmed_km >= 0
+} where unconfirmed_km >= 0
 
 pub FittedPart is Json { skip open_swaps }
 
@@ -82,7 +82,8 @@ fn FittedPart.worn_at(self, position: Str) -> WornPart {
 // limit.
 pub fn worn_parts(mounts: [Mount], within_km: Km) -> List<WornPart> {
   claim every mount in mounts {
-    if mount.part is some(part) and part.total_km + part.unconfirmed_km + within_km >= part.limit_km {
+    if mount.part is some(part)
+        and part.total_km + part.unconfirmed_km + within_km >= part.limit_km {
       any worn in result { describes(worn, mount) }
     }
   }
@@ -140,7 +141,12 @@ pub spec fn are_named(obstacles: Obstacles, mounts: [Mount]) -> Bool {
     }
   }
 
-  names_expired and names_only_expired and names_unconfirmed and names_only_unconfirmed and names_empty and names_only_empty
+  names_expired
+    and names_only_expired
+    and names_unconfirmed
+    and names_only_unconfirmed
+    and names_empty
+    and names_only_empty
 }
 
 spec fn is_in_doubt(part: FittedPart) -> Bool {

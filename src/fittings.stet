@@ -7,14 +7,14 @@ import ./access { Mechanic }
 import ./refusals
 import ./timeline { Conflict, Fitting, Swap }
 
-// Call this in the same transaction as any change to these positions' swaps, or the database's
-// rules will refuse the commit. It fails with 409 if the swaps now contradict each other, or put a
-// part in two places.
-pub fn rebuild(mechanic: Mechanic, edit tx: Tx, position_ids: Set<Int>) {
+// Call this once in any transaction that changes these positions' swaps, or the database's rules
+// will refuse the commit. It fails with 409 if the swaps now contradict each other, or put a part
+// in two places.
+pub fn rebuild(mechanic: Mechanic, edit tx: Tx, position_ids: Set<Int>, new_swap_ids: [Int]) {
   table = access.fittings_to_rebuild(mechanic)
   var missing = List<(Int, Fitting)>()
   for position_id in position_ids {
-    wanted = Set.of(from_swaps(edit tx, position_id))
+    wanted = Set.of(from_swaps(edit tx, position_id, new_swap_ids))
     stored = Set.of(tx.all<Fitting>("select * from {table} where position_id = {position_id}"))
     stale = stored.difference(wanted).map(fitting => fitting.swap_id)
     tx.execute("delete from {table} where swap_id = any({stale})")
@@ -25,9 +25,15 @@ pub fn rebuild(mechanic: Mechanic, edit tx: Tx, position_ids: Set<Int>) {
   for (position_id, fitting) in missing { add(mechanic, edit tx, position_id, fitting) }
 }
 
-fn from_swaps(edit tx: Tx, position_id: Int) -> List<Fitting> {
+// A mark only excuses a swap that's new, or was open before this transaction. The position's stored
+// fittings tell that, since they haven't been rebuilt yet.
+fn from_swaps(edit tx: Tx, position_id: Int, new_swap_ids: [Int]) -> List<Fitting> {
   swaps = tx.all<Swap>("""
-    select id, happened_at as at, off_part_id as off, on_part_id as on, is_out_of_order
+    select id, happened_at as at, off_part_id as off, on_part_id as on,
+      is_out_of_order and (id = any({new_swap_ids}) or off_part_id is distinct from (
+        select fitting.part_id from {access.fittings()}
+        where fitting.position_id = swap.position_id and fitting.removed_at = swap.happened_at))
+        as may_be_open
     from {access.swaps()} where position_id = {position_id} order by happened_at, id
     """)
   timeline.fittings(swaps) catch conflict { fail explain(edit tx, position_id, conflict) }

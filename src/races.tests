@@ -80,6 +80,25 @@ test "a release that races a part's correction has its old limit and total, or i
   })
 }
 
+// The distance moves from the part's unconfirmed distance to its total.
+test "a release that races a missing swap counts the part's distance once" {
+  set_time_limit(120s)
+  with_server(() => {
+    depot = new_depot()
+    _ = depot.logged(day_run(2, 1_000))
+    _ = depot.swapped(SwapSent { off: "A", on: "A", at: february(3), is_out_of_order: true })
+
+    (swapped, released) =
+      race(() => depot.swap(SwapSent { on: "A", at: february(1) }), () => depot.release())
+    expect swapped.status() == 201 and is_refused(released, 409, "not_fit")
+    if released.int_at("obstacles.expired.size") == 1 {
+      expect released.json_at("obstacles.expired.0.unconfirmed_km") == "0.000"
+    } else {
+      expect released.json_at("obstacles.unconfirmed.0.total_km") == "0.000"
+    }
+  })
+}
+
 // ## Against a swap
 
 test "when a removal is voided as the part goes on another tram, only one of them is saved" {
@@ -150,6 +169,21 @@ test "when a part is taken off one tram as it's recorded on another, only one is
     (first, second) = race(() => depot.swap(removal), () => depot.swap(rival))
     expect [first, second].count(reply => reply.status() == 201) == 1
     expect [first, second].count(reply => is_refused(reply, 409, "part_elsewhere")) == 1
+  })
+}
+
+// The removal leaves the marked swap open. It needs the fitting first, which closes that swap.
+test "a swap isn't opened again by an entry that races the one which closes it" {
+  set_time_limit(120s)
+  with_server(() => {
+    depot = new_depot()
+    _ = depot.swapped(SwapSent { off: "A", at: february(5), is_out_of_order: true })
+
+    (fitted, removed) = race(
+      () => depot.swap(SwapSent { on: "A", at: february(1) }),
+      () => depot.swap(SwapSent { off: "A", at: february(3) }),
+    )
+    expect fitted.status() == 201 and is_refused(removed, 409, "position_empty")
   })
 }
 

@@ -99,7 +99,7 @@ fn record(
     position_ids.add(position.id.value)
   }
 
-  fittings.rebuild(mechanic, edit tx, position_ids)
+  fittings.rebuild(mechanic, edit tx, position_ids, ids)
   fittings.check_removals(edit tx, ids)
   with_ids(edit tx, ids)
 }

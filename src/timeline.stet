@@ -2,9 +2,9 @@
 // happened, so it makes no difference when it was entered.
 import sql { Row }
 
-// `off` and `on` are parts' ids. A swap that's out of order was entered before an earlier one that
-// it follows, so the records may not show its `off` in the position yet.
-pub data Swap is Row { id: Int, at: Moment, off: Int?, on: Int?, is_out_of_order: Bool }
+// `off` and `on` are parts' ids. A swap that may be open is still waiting for an earlier one that
+// it follows, so the records needn't show its `off` in the position yet.
+pub data Swap is Row { id: Int, at: Moment, off: Int?, on: Int?, may_be_open: Bool }
 
 // It includes `fitted_at` and not `removed_at`, so a part can come off one tram and go on another
 // at the same moment. `removed_at` is none while the part is still there.
@@ -22,8 +22,8 @@ pub spec fn Period.covers(self, moment: Moment) -> Bool {
 }
 
 spec fn follows_on(swaps: [Swap], i: Int) -> Bool {
-  if i == 0 { return swaps[i].is_out_of_order or swaps[i].off is none }
-  swaps[i - 1].at < swaps[i].at and (swaps[i].is_out_of_order or swaps[i].off == swaps[i - 1].on)
+  if i == 0 { return swaps[i].may_be_open or swaps[i].off is none }
+  swaps[i - 1].at < swaps[i].at and (swaps[i].may_be_open or swaps[i].off == swaps[i - 1].on)
 }
 
 // Whether this is the part that swap `i` put on, from then until the next swap.
@@ -102,6 +102,6 @@ fn check_swaps(swaps: [Swap]) {
     if previous is some(earlier) and earlier.at >= swap.at { fail Conflict.same_moment(swap) }
 
     held = previous?.on
-    if swap.off != held and not swap.is_out_of_order { fail Conflict.other_part(swap, held) }
+    if swap.off != held and not swap.may_be_open { fail Conflict.other_part(swap, held) }
   }
 }
