@@ -1,18 +1,7 @@
 # Notes
 
 ## Open questions
-- **May a tram be released with an empty position?** The spec only names expired parts. But then
-  taking a worn brake off, and fitting nothing, would clear a tram. So an empty position blocks a
-  release too, unless a supervisor has marked that position as not required. That mark leaves no
-  record, so it can be set for one release and put back unseen. It could need a reason, and be kept.
-- **Who earns what's run while a required position is recorded as empty?** Here nobody does. If a
-  brake comes off at 10:00 and the next goes on at 18:00, in a 160 km run from 06:00 to 22:00, each
-  earns 40 km, though the tram presumably stood still in between. Logging two runs avoids it. The
-  service could refuse such a run, or split it over the hours when the position was filled.
-- **Does a release lapse?** Here it records a decision at one moment. A part that expires afterward
-  blocks the next release and shows in the near-limit report, but nobody is alerted. That includes
-  a part that expires by a run or a swap which is saved while the release is being checked.
-- **How close is "close to its limit"?** The supervisor says, and it's 5,000 km if they don't.
+None.
 
 ## What must always hold
 1. A tram is never released while a fitted part's total and unconfirmed distance together reach its
@@ -31,6 +20,11 @@
 
 ## Other rules
 - A part has used up its life when its total reaches its limit, and not only when it passes it.
+- An empty position blocks a release, unless a supervisor has marked it as not required.
+- Each new release keeps the names of all of the positions that were empty then, required or not.
+- A release goes by the records as they were when it began, and for now doesn't lapse. A part that
+  expires afterward blocks the next release and shows in the report, but nobody is alerted.
+- A late entry or a correction counts at once, in the report too.
 - A swap that fits an expired part is recorded, and so is a run by a tram that wasn't released,
   since both have happened.
 - A swap can't be in the future, and a run can't end there.

@@ -1,8 +1,7 @@
 # Tram component swaps
 
 An HTTP service on Postgres that follows numbered parts from tram to tram, totals their mileage, and
-blocks the release of trams that carry expired parts. [NOTES.md](NOTES.md) has the rules, and the
-questions that the spec left open.
+blocks the release of trams that carry expired parts. [NOTES.md](NOTES.md) has the rules.
 
 ## Running it
 Build it with `stet build`. It needs Postgres 14 or later, and creates its own tables.
@@ -48,7 +47,7 @@ is `motor`, `brake` or `wheel`.
 | | `PUT /trams/:number/positions/:name` | `kind`, `is_required?`. Adds a position, or changes one |
 | | `POST /parts/:serial/correction` | `reason`, `kind?`, `limit_km?`, `prior_km?` |
 | | `POST /trams/:number/releases` | 201, or 409 with the `obstacles` |
-| | `GET /reports/near-limit?within_km=5000` | The trams that carry a part whose `remaining_km` less `unconfirmed_km` is that much or less, least first |
+| | `GET /reports/near-limit?within_km=5000` | The trams that carry a part whose `remaining_km` less `unconfirmed_km` is that much or less, least first. The default is 5,000 |
 | any of them | `GET /trams/:number` | Its parts, their totals, and whether it can be released |
 | | `GET /parts/:serial` | Its total, each fitting's share of that, its `open_swaps` and its corrections |
 | | `GET /trams`, `/parts`, `/trams/:number/swaps`, `/runs` or `/releases` | A page of `items`. Pass its `next` as `?after=` |
@@ -84,7 +83,9 @@ was entered. To reopen a swap, void it and enter a marked replacement in the sam
 
 **Daily mileage.** A run is a tram's distance for a day, with the times that it went out and came
 in. A swap during a run splits the distance in proportion to time. For an exact split, log the day
-as two runs, one on each side of the swap.
+as two runs, one on each side of the swap. Distance that's run while a position is empty goes to no
+part. So **log two runs around a stay in the workshop,** or some of the day's distance is put down to
+the hours when the tram stood there with a part off.
 
 **Mistakes.** A correction voids swaps or a run, and adds what replaces them in the same step. What's
 void stays in the lists, with who voided it and why.
