@@ -81,6 +81,10 @@ was entered. To reopen a swap, void it and enter a marked replacement in the sam
   `open_swaps`, earliest first. Enter the swaps that are missing before those to settle it.
 - `empty_positions` has the required positions that are empty.
 
+A release that's granted has `empty_positions` of its own, in the reply and the list. Those are all of
+the positions that were empty then, in the tram's order. A release from before they were kept leaves
+the field out.
+
 **Daily mileage.** A run is a tram's distance for a day, with the times that it went out and came
 in. A swap during a run splits the distance in proportion to time. For an exact split, log the day
 as two runs, one on each side of the swap. Distance that's run while a position is empty goes to no

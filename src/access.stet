@@ -213,7 +213,7 @@ pub type Releases {}
 
 Releases is tables.Shared {
   name = "release"
-  fixed = ["tram_id", "released_by", "released_at"]
+  fixed = ["tram_id", "released_by", "released_at", "empty_positions"]
 }
 
 pub fn releases() -> sql.Rows<Releases> { Releases.rows().read_only() }

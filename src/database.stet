@@ -259,6 +259,8 @@ pub Migrations is db.Schema {
     ).ignorable(),
     db_rules.on_insert("new_fitting_spans_no_removal", "fitting", spans_no_removal).ignorable(),
     db_rules.on_update("changed_fitting_spans_no_removal", "fitting", spans_no_removal).ignorable(),
+    // It's null in a release that was saved before these were kept.
+    db.step("add_release_empty_positions", "alter table release add column empty_positions text[]"),
   ]
 }
 

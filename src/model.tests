@@ -205,6 +205,12 @@ fn Model.obstacles(self, front: Place) -> Obstacles {
   found
 }
 
+// T2 has a rear position too, which no step fills.
+fn Model.empty_positions(self, tram: Str) -> List<Str> {
+  filled = Place.all.filter(place => place.tram == tram and @held(place, last_hour) is not none)
+  ["front", "rear"].filter(name => not filled.any(place => place.position == name))
+}
+
 data Listed is Json { tram: Text, parts: List<Worn> }
 
 fn Model.report(self, margin: Int) -> List<Listed> {
@@ -349,7 +355,9 @@ fn Model.expect_same(self, depot: Depot, margin: Int) {
 
     reply = depot.release(front.tram)
     expect reply.status() == if is_fit { 201 } else { 409 }
-    if not is_fit {
+    if is_fit {
+      expect reply.json_at("empty_positions") == json.encode(@empty_positions(front.tram))
+    } else {
       expect reply.json_at("obstacles") == json.encode(obstacles)
       for part in obstacles.expired + obstacles.unconfirmed {
         expect reply.text_at("error").contains("part {part.serial} ")

@@ -81,7 +81,9 @@ test "a part that may have used up its life before an open swap blocks a release
     expect refused.json_at("obstacles.expired") == "[]"
     expect refused.json_at("obstacles.unconfirmed") == "[\{{worn},{open}}]"
 
-    expect depot.release("T1").status() == 201
+    released = depot.release("T1")
+    expect released.status() == 201 and released.json_at("empty_positions") == "[]"
+
     report = depot.supervisor.get("/reports/near-limit?within_km=0")
     expect report.int_at("trams.size") == 1 and report.text_at("trams.0.tram") == "T2"
     expect report.json_at("trams.0.parts") == "[\{{worn}}]"

@@ -19,11 +19,22 @@ pub fn add_routes(edit router: http.Router<Text>) {
   router.query("GET /trams/:number/releases", list_releases)
 }
 
-data Release is Json, Row { id: Int, released_by: Int, released_at: Moment }
+// `empty_positions` is none if the release was saved before those were kept.
+data Release is Json, Row {
+  id: Int,
+  released_by: Int,
+  released_at: Moment,
+  empty_positions: List<Text>?,
+}
+
+// Whether these are the names of all of the empty positions, required or not, in the tram's order.
+pub spec fn are_all_empty_in(names: [Text], mounts: [Mount]) -> Bool {
+  names == mounts.filter(mount => mount.part is none).map(mount => mount.position)
+}
 
 fn release(supervisor: Supervisor, edit tx: Tx, number: Label) -> http.Response {
   // A release is only saved for a tram that has just been inspected and found fit.
-  claim before save(_, _, released) {
+  claim before save(_, _, released, _) {
     last inspection.mounts(tram: released) returned mounts and fitness.is_fit(mounts)
   }
 
@@ -44,15 +55,19 @@ fn release(supervisor: Supervisor, edit tx: Tx, number: Label) -> http.Response 
   claim if fails { trams.find failed or inspection.mounts failed or save failed }
 
   tram = trams.find(edit tx, number)
-  obstacles = fitness.obstacles(inspection.mounts(edit tx, tram))
+  mounts = inspection.mounts(edit tx, tram)
+  obstacles = fitness.obstacles(mounts)
   if not obstacles.is_empty() { return http.json(409, json.encode(refusal(tram, obstacles))) }
-  http.json(201, json.encode(save(supervisor, edit tx, tram)))
+
+  empty_positions = mounts.filter(mount => mount.part is none).map(mount => mount.position)
+  http.json(201, json.encode(save(supervisor, edit tx, tram, empty_positions)))
 }
 
-fn save(supervisor: Supervisor, edit tx: Tx, tram: Tram) -> Release {
+fn save(supervisor: Supervisor, edit tx: Tx, tram: Tram, empty_positions: [Text]) -> Release {
   row.required(tx.execute_one<Release>("""
-    insert into {access.releases_to_record(supervisor)} (tram_id, released_by, released_at)
-    values ({tram.id}, {supervisor.id}, {Clock.now()}) returning *
+    insert into {access.releases_to_record(supervisor)}
+      (tram_id, released_by, released_at, empty_positions)
+    values ({tram.id}, {supervisor.id}, {Clock.now()}, {empty_positions}::text[]) returning *
     """))
 }
 

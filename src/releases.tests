@@ -1,5 +1,7 @@
 import tasks
+import server/db
 import server/scenarios
+import server/test_db
 import ./scenes { SwapSent, day_run, february, is_refused, new_depot, with_server }
 
 with scenarios
@@ -50,6 +52,39 @@ test "a release is recorded for its own tram, and a refusal records nothing" {
 
     expect depot.mechanic.get("/trams/T1/releases").json_at("items") == "[]"
     expect depot.mechanic.get("/trams/T2/releases").json_at("items") == "[{released.body}]"
+  })
+}
+
+test "a release keeps the positions that were empty, whatever becomes of them" {
+  with_server(() => {
+    depot = new_depot()
+    (sue, front) = (depot.supervisor, "/trams/T1/positions/front")
+    _ = sue.put("/trams/T1/positions/NULL", `{"kind":"wheel","is_required":false}`)
+    expect depot.release().json_at("obstacles.empty_positions") == `["front"]`
+
+    _ = sue.put(front, `{"kind":"motor","is_required":false}`)
+    released = depot.release()
+    expect released.json_at("empty_positions") == `["front","rear","NULL"]`
+
+    _ = sue.put(front, `{"kind":"motor","is_required":true}`)
+    _ = depot.swapped(SwapSent { on: "A" })
+    expect sue.get("/trams/T1/releases").json_at("items") == "[{released.body}]"
+  })
+}
+
+test "a release with no empty position says so, and one from before they were kept doesn't" {
+  with_server(() => {
+    depot = new_depot()
+    with db.Pool = db.new_pool(), db.Db = test_db.of_scene() {
+      _ = db.execute("insert into release (tram_id, released_by, released_at) values (1, 4, now())")
+    }
+
+    _ = depot.swap_all([SwapSent { on: "A" }, SwapSent { position: "rear", on: "B" }])
+    expect depot.release().json_at("empty_positions") == "[]"
+
+    listed = depot.mechanic.get("/trams/T1/releases")
+    expect listed.json_at("items.0.empty_positions") == "[]"
+    expect not listed.json_at("items.1").contains("empty_positions")
   })
 }
 
