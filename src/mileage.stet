@@ -88,22 +88,24 @@ proof fn shares_add_up(run: Run, fittings: [Fitting]) {
   if fittings.size > 1 { shares_add_up(run, fittings[..fittings.size - 1]) }
 }
 
-// The part was on the tram for the whole run.
-pub spec fn is_within(run: Run, period: Period) -> Bool {
-  period.fitted_at <= run.started_at and run.ended_at <= (period.removed_at else run.ended_at)
+pub spec fn starts_in(run: Run, period: Period) -> Bool { period.covers(run.started_at) }
+
+pub spec fn is_under_way(run: Run, moment: Moment) -> Bool {
+  run.started_at < moment < run.ended_at
 }
 
-// The run was under way when the part went on, or when it came off.
-pub spec fn is_cut(run: Run, period: Period) -> Bool {
-  run.started_at < period.fitted_at < run.ended_at
-    or (period.removed_at is some(end) and run.started_at < end < run.ended_at)
+// The meters that were still to go, of a run that was under way then.
+pub spec fn meters_to_go(runs: [Run], moment: Moment) -> Int {
+  runs.filter(run => is_under_way(run, moment)).sum(run => run.km.units - run.odometer(moment))
 }
 
-// Only those two kinds of run earn a part anything, and no run is of both kinds.
-pub proof fn whole_and_cut_runs_are_all(runs: [Run], period: Period) {
+// A part earns the runs that started while it was there, and the rest of the one that it went on
+// in, less the rest of the one that it came off in.
+pub proof fn started_and_cut_runs_are_all(runs: [Run], period: Period) {
   claim runs.sum(run => share(run, period))
-    == runs.filter(run => is_within(run, period)).sum(run => run.km.units)
-      + runs.filter(run => is_cut(run, period)).sum(run => share(run, period))
+    == runs.filter(run => starts_in(run, period)).sum(run => run.km.units)
+      + meters_to_go(runs, period.fitted_at)
+      - if period.removed_at is some(end) { meters_to_go(runs, end) } else { 0 }
 }
 
 // How far the tram had gone by then, at a steady speed.

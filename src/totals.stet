@@ -7,8 +7,9 @@ import server/http { SignedIn }
 import server/verbs { Verbs }
 import ./access
 import ./fitness { OpenSwap }
-import ./mileage { Run }
+import ./mileage { Run, RunKm }
 import ./parts { Part, PastCorrection }
+import ./readings { Reading, Readings }
 import ./terms { Kind, Km }
 import ./timeline { Period }
 
@@ -27,101 +28,39 @@ pub data Stay is Row {
   period: Period,
 }
 
-// An open swap can end one stay and begin another.
-fn Stay.key(self) -> (Int, Bool) { (@swap_id, @is_confirmed) }
-
 // A stay, and the distance that its tram ran meanwhile.
-pub data Stint is Row { stay: Stay, km: Km }
+pub data Stint { stay: Stay, km: Km }
 
-data CutRun is Row { swap_id: Int, is_confirmed: Bool, run: Run }
-
-fn CutRun.key(self) -> (Int, Bool) { (@swap_id, @is_confirmed) }
-
-// Whether the database answered as it's asked to for this stay, if its tram made these runs.
-spec fn are_read_from(runs: [Run], whole: Stint, cuts: [CutRun]) -> Bool {
-  whole.km.units
-      == runs.filter(run => mileage.is_within(run, whole.stay.period)).sum(run => run.km.units)
-    and is_permutation(
-      cuts.filter(cut => cut.key() == whole.stay.key()).map(cut => cut.run),
-      runs.filter(run => mileage.is_cut(run, whole.stay.period)),
-    )
-}
-
-// Whether the stints are the stays that were read, each with its share of every run of its
-// tram's.
-spec fn count_every_run(stints: [Stint], wholes: [Stint], cuts: [CutRun]) -> Bool {
-  stints.size == wholes.size and every i in 0..stints.size {
-    stints[i] == Stint { ..wholes[i], km: stints[i].km } and every runs: List<Run> {
-      if are_read_from(runs, wholes[i], cuts) {
-        stints[i].km.units == runs.sum(run => mileage.share(run, stints[i].stay.period))
+// Whether the stints are the stays that were read, each with its share of every run of its tram's.
+spec fn count_every_run(stints: [Stint], stays: [Stay], taken: Readings) -> Bool {
+  stints.size == stays.size and every i in 0..stints.size {
+    stints[i].stay == stays[i] and every runs: List<Run> {
+      if readings.are_read_from(runs, taken, stays[i].tram_id, stays[i].period) {
+        stints[i].km.units == runs.sum(run => mileage.share(run, stays[i].period))
       }
     }
   }
 }
 
-// Returns every stay of these parts, in the order that they ended.
-//
-// A part may have thousands of runs, so the database adds up those that it was there for in full.
-// Only a run that was under way when it went on or came off is read, and split.
+// Returns every stay of these parts, in the order that they ended. Ask for many parts at once,
+// since those that have been on the same tram share the work.
 pub fn stints(edit tx: Tx, part_ids: [Int]) -> List<Stint> {
   claim if succeeds {
-    last whole_runs(part_ids: part_ids) returned wholes
-      and last cut_runs(part_ids: part_ids) returned cuts
-      and count_every_run(result, wholes, cuts)
+    last read_stays(part_ids: part_ids) returned stays
+      and last take_readings(part_ids: part_ids) returned taken
+      and count_every_run(result, stays, taken)
   }
 
-  claim if fails { whole_runs failed or cut_runs failed }
+  claim if fails { read_stays failed or take_readings failed }
 
-  wholes = whole_runs(edit tx, part_ids)
-  add_cuts(wholes, cut_runs(edit tx, part_ids))
+  stays = read_stays(edit tx, part_ids)
+  measure(stays, take_readings(edit tx, part_ids))
 }
 
-fn add_cuts(wholes: [Stint], cuts: [CutRun]) -> List<Stint> {
-  claim count_every_run(result, wholes, cuts)
+fn measure(stays: [Stay], taken: Readings) -> List<Stint> {
+  claim count_every_run(result, stays, taken)
 
-  by_fitting = cuts.group_by(cut => cut.key())
-  found = wholes.map(whole => {
-    own = by_fitting.get(whole.stay.key()) else return copy whole
-    Stint {
-      ..copy whole,
-      km: whole.km + own.sum(cut => mileage.earned(cut.run, whole.stay.period)),
-    }
-  })
-
-  prove every i in 0..wholes.size {
-    found[i].km.units == wholes[i].km.units + cut_meters(wholes[i], cuts)
-  }
-
-  prove every i in 0..wholes.size {
-    every runs: List<Run> {
-      if are_read_from(runs, wholes[i], cuts) {
-        found[i].km.units == runs.sum(run => mileage.share(run, wholes[i].stay.period))
-      }
-    }
-  } by {
-    no_run_is_missed(runs, wholes[i], cuts)
-  }
-
-  found
-}
-
-spec fn cut_meters(whole: Stint, cuts: [CutRun]) -> Int {
-  cuts
-    .filter(cut => cut.key() == whole.stay.key())
-    .sum(cut => mileage.share(cut.run, whole.stay.period))
-}
-
-proof fn no_run_is_missed(runs: [Run], whole: Stint, cuts: [CutRun]) {
-  require are_read_from(runs, whole, cuts)
-  claim whole.km.units + cut_meters(whole, cuts)
-    == runs.sum(run => mileage.share(run, whole.stay.period))
-
-  mileage.whole_and_cut_runs_are_all(runs, whole.stay.period)
-  permutation_sum(
-    cuts.filter(cut => cut.key() == whole.stay.key()).map(cut => cut.run),
-    runs.filter(run => mileage.is_cut(run, whole.stay.period)),
-    run => mileage.share(run, whole.stay.period),
-  )
+  stays.map(stay => Stint { stay, km: readings.km_during(taken, stay.tram_id, stay.period) })
 }
 
 // Only a swap that's marked as out of order can be open, by the rule swap_follows_on. If it's its
@@ -150,32 +89,51 @@ fn stays_of(part_ids: [Int]) -> sql.Rows<Stay> {
     """
 }
 
-// Each stay's `km` only has the runs that its part was there for in full.
-fn whole_runs(edit tx: Tx, part_ids: [Int]) -> List<Stint> {
-  tx.all<Stint>("""
-    select stay.*,
-      (select coalesce(sum(run.km), 0) from {access.runs()}
-        where run.tram_id = stay.tram_id
-          and run.started_at >= stay.fitted_at
-          and run.started_at < coalesce(stay.removed_at, 'infinity')
-          and run.ended_at <= coalesce(stay.removed_at, 'infinity')) as km
-    from {stays_of(part_ids)} stay
-    order by stay.removed_at, stay.swap_id
-    """)
+fn read_stays(edit tx: Tx, part_ids: [Int]) -> List<Stay> {
+  tx.all<Stay>("select * from {stays_of(part_ids)} stay order by removed_at, swap_id")
 }
 
-// A run that's cut by both ends of a stay is only returned once.
-fn cut_runs(edit tx: Tx, part_ids: [Int]) -> List<CutRun> {
-  tx.all<CutRun>("""
-    select distinct stay.swap_id, stay.is_confirmed, cut.started_at, cut.ended_at, cut.km
-    from {stays_of(part_ids)} stay
-      cross join lateral (values (stay.fitted_at), (stay.removed_at)) edge (moment)
+// The last three are those of the run that was under way, if there was one.
+data ReadingRow is Row {
+  tram_id: Int,
+  at: Moment,
+  later_km: Km,
+  started_at: Moment?,
+  ended_at: Moment?,
+  km: RunKm?,
+}
+
+fn ReadingRow.under_way(self) -> Run? {
+  Run { started_at: try @started_at, ended_at: try @ended_at, km: try @km }
+}
+
+// The ends of these parts' stays divide each tram's time into legs. A leg's runs are only added up
+// if one of the parts was there, so that a few parts don't cost what the whole fleet does.
+fn take_readings(edit tx: Tx, part_ids: [Int]) -> Readings {
+  found = tx.all<ReadingRow>("""
+    select leg.tram_id, leg.at, latest.started_at, latest.ended_at, latest.km,
+      coalesce(sum(started.km) over (partition by leg.tram_id order by leg.at desc), 0) as later_km
+    from (
+      select stay.tram_id, edge.at, lead(edge.at, 1, 'infinity') over by_time as until,
+        sum(sum(edge.change)) over by_time as parts_there
+      from {stays_of(part_ids)} stay
+        cross join lateral (values (stay.fitted_at, 1), (stay.removed_at, -1)) edge (at, change)
+      where edge.at is not null
+      group by stay.tram_id, edge.at
+      window by_time as (partition by stay.tram_id order by edge.at)) leg
       cross join lateral (
+        select sum(run.km) as km from {access.runs()}
+        where leg.parts_there > 0 and run.tram_id = leg.tram_id
+          and run.started_at >= leg.at and run.started_at < leg.until) started
+      left join lateral (
         select run.started_at, run.ended_at, run.km from {access.runs()}
-        where run.tram_id = stay.tram_id and run.started_at < edge.moment
-        order by run.started_at desc limit 1) cut
-    where cut.ended_at > edge.moment
+        where run.tram_id = leg.tram_id and run.started_at < leg.at
+        order by run.started_at desc limit 1) latest on latest.ended_at > leg.at
     """)
+  Map.of(found, row => {
+    reading = Reading { later_km: row.later_km, under_way: row.under_way() }
+    ((row.tram_id, row.at), reading)
+  })
 }
 
 spec fn meters_of(part: Part, stints: [Stint], is_confirmed: Bool) -> Int {
