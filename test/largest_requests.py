@@ -23,14 +23,15 @@ with running():
 
     fits = [{"tram": tram, "position": name, "on": serial, "at": "2020-01-01T00:00:00Z"}
             for name, serial in zip(names, serials)]
-    must(mechanic, "POST", "/swaps", {"swaps": fits})
+    fit_ids = [swap["id"] for swap in must(mechanic, "POST", "/swaps", {"swaps": fits})["swaps"]]
 
     # Every wheel moves along by one position, half way through the run.
     moves = [{"tram": tram, "position": names[i], "off": serials[i], "on": serials[i - 1],
               "at": "2020-01-03T00:00:00.000001+00:00", "is_out_of_order": False} for i in range(MOST)]
     ids = [swap["id"] for swap in must(mechanic, "POST", "/swaps", {"swaps": moves})["swaps"]]
     moves = [{**move, "at": "2020-01-02T12:30:00.000001+00:00"} for move in moves]
-    must(mechanic, "POST", "/swaps/correction", {"reason": "é" * 1000, "void": ids, "replacements": moves})
+    correction = {"reason": "é" * 1000, "void": ids, "replacements": moves}
+    move_ids = [swap["id"] for swap in must(mechanic, "POST", "/swaps/correction", correction)["replacements"]]
     must(supervisor, "POST", f"/trams/{tram}/releases")
 
     run = {"tram": tram, "started_at": "2020-01-02T00:00:00Z", "ended_at": "2020-01-03T01:00:00Z", "km": 5000}
@@ -42,3 +43,18 @@ with running():
     assert status == 409 and sorted(part["serial"] for part in expired) == sorted(serials)
     assert all(part["remaining_km"] == 0 for part in expired)
     assert len(must(supervisor, "GET", "/reports/near-limit")["trams"][0]["parts"]) == MOST
+
+    # Voiding the first fittings leaves every move open, and half of each wheel's run unconfirmed.
+    marked = [{**move, "is_out_of_order": True} for move in moves]
+    must(mechanic, "POST", "/swaps/correction", {"reason": "a slip", "void": move_ids})
+    must(mechanic, "POST", "/swaps/correction", {"reason": "a slip", "void": fit_ids, "replacements": marked})
+    status, refusal = call(supervisor, "POST", f"/trams/{tram}/releases")
+    unconfirmed = refusal["obstacles"]["unconfirmed"]
+    assert status == 409 and sorted(part["serial"] for part in unconfirmed) == sorted(serials)
+    assert all(part["unconfirmed_km"] == 2500 and len(part["open_swaps"]) == 1 for part in unconfirmed)
+
+    removals = [{"tram": tram, "position": move["position"], "off": move["on"]} for move in moves]
+    must(mechanic, "POST", "/swaps", {"swaps": removals})
+    for name in names:
+        must(supervisor, "PUT", f"/trams/{tram}/positions/{name}", {"kind": "wheel", "is_required": False})
+    assert must(supervisor, "POST", f"/trams/{tram}/releases")["empty_positions"] == names
