@@ -13,6 +13,7 @@ import ./trams { Position, Tram }
 
 pub fn add_routes(edit router: http.Router<Text>) { router.query("GET /trams/:number", show_tram) }
 
+data Placed is Row { tram_id: Int, position: Position }
 data Fitted is Row { position_id: Int, part: Part }
 
 // Whether the mount shows this position, and the part that was found there with its distances.
@@ -42,29 +43,61 @@ spec fn has_one_part_in_each(fitted: [Fitted]) -> Bool {
   }
 }
 
-// Returns each of the tram's positions, in the order that they were added.
+// `mounts` has each of the tram's positions, in the order that they were added.
+pub data Inspected { tram: Tram, mounts: List<Mount> }
+
+spec fn shows_each_position(
+  found: Inspected,
+  placed: [Placed],
+  fitted: [Fitted],
+  stints: [Stint],
+) -> Bool {
+  own = placed.filter(each => each.tram_id == found.tram.id.value)
+  found.mounts.size == own.size
+    and every i in 0..own.size { shows(found.mounts[i], own[i].position, fitted, stints) }
+}
+
+spec fn has_life_left(part: Part, stints: [Stint]) -> Bool {
+  total = totals.total_meters(part, stints)
+  total < part.limit_km.units
+    and total + totals.unconfirmed_meters(part, stints) < part.limit_km.units
+}
+
 pub fn mounts(edit tx: Tx, tram: Tram) -> List<Mount> {
   claim if succeeds {
-    last positions_of(tram: tram) returned positions
-      and last parts_in(positions: positions) returned fitted
+    last inspect returned found
+      and found.size == 1
+      and found[0].tram == tram
+      and found[0].mounts == result
+  }
+
+  claim if fails { inspect failed }
+
+  inspect(edit tx, [tram])[0].mounts
+}
+
+// It sends the same four queries, however many trams there are.
+pub fn inspect(edit tx: Tx, fleet: [Tram]) -> List<Inspected> {
+  claim if succeeds { result.map(found => found.tram) == fleet }
+
+  claim if succeeds {
+    last positions_of(fleet: fleet) returned placed
+      and last parts_in(placed: placed) returned fitted
       and last totals.stints(part_ids: asked) returned stints
       and (every each in fitted { asked.has(each.part.id.value) })
-      and result.size == positions.size
-      and every i in 0..positions.size { shows(result[i], positions[i], fitted, stints) }
+      and every found in result { shows_each_position(found, placed, fitted, stints) }
   }
 
   // No part that has used up its life, or may have, can be on a tram that looks fit.
-  claim if succeeds and fitness.is_fit(result) {
-    last positions_of returned positions
+  claim if succeeds {
+    last positions_of returned placed
       and last parts_in returned fitted
       and last totals.stints returned stints
-      and every each in fitted {
-        if has_one_part_in_each(fitted)
-            and positions.any(held => held.id.value == each.position_id) {
-          totals.total_meters(each.part, stints) < each.part.limit_km.units
-            and totals.total_meters(each.part, stints)
-                + totals.unconfirmed_meters(each.part, stints)
-              < each.part.limit_km.units
+      and every found in result {
+        if fitness.is_fit(found.mounts) and has_one_part_in_each(fitted) {
+          every each in fitted {
+            if is_on(each, found.tram, placed) { has_life_left(each.part, stints) }
+          }
         }
       }
   }
@@ -73,17 +106,36 @@ pub fn mounts(edit tx: Tx, tram: Tram) -> List<Mount> {
     positions_of failed or parts_in failed or totals.stints failed
   }
 
-  positions = positions_of(edit tx, tram)
-  fitted = parts_in(edit tx, positions)
+  placed = positions_of(edit tx, fleet)
+  fitted = parts_in(edit tx, placed)
   stints = totals.stints(edit tx, fitted.map(each => each.part.id.value))
+  assemble(fleet, placed, fitted, stints)
+}
 
-  positions.map(position => Mount {
-    position: position.name,
-    kind: position.kind,
-    is_required: position.is_required,
-    part: fitted
-      .first_where(each => each.position_id == position.id.value)
-      .map(each => fitted_part(each.part, stints)),
+spec fn is_on(fitted: Fitted, tram: Tram, placed: [Placed]) -> Bool {
+  any each in placed {
+    each.tram_id == tram.id.value and each.position.id.value == fitted.position_id
+  }
+}
+
+fn assemble(fleet: [Tram], placed: [Placed], fitted: [Fitted], stints: [Stint]) -> List<Inspected> {
+  claim result.map(found => found.tram) == fleet
+  claim every found in result { shows_each_position(found, placed, fitted, stints) }
+
+  by_tram = placed.group_by(each => each.tram_id)
+  by_position = fitted.group_by(each => each.position_id)
+  by_part = stints.group_by(stint => stint.stay.part_id)
+  fleet.map(tram => Inspected {
+    tram,
+    mounts: (by_tram.get(tram.id.value) else []).map(each => Mount {
+      position: each.position.name,
+      kind: each.position.kind,
+      is_required: each.position.is_required,
+      part: by_position.get(each.position.id.value).map(held => {
+        part = held[0].part
+        fitted_part(part, by_part.get(part.id.value) else [])
+      }),
+    }),
   })
 }
 
@@ -92,15 +144,16 @@ fn fitted_part(part: Part, stints: [Stint]) -> FittedPart {
   FittedPart { serial: part.serial, limit_km: part.limit_km, total_km, unconfirmed_km, open_swaps }
 }
 
-fn positions_of(edit tx: Tx, tram: Tram) -> List<Position> {
-  tx.all<Position>("select * from {access.positions()} where tram_id = {tram.id} order by id")
+fn positions_of(edit tx: Tx, fleet: [Tram]) -> List<Placed> {
+  tram_ids = fleet.map(tram => tram.id.value)
+  tx.all<Placed>("select * from {access.positions()} where tram_id = any({tram_ids}) order by id")
 }
 
-fn parts_in(edit tx: Tx, positions: [Position]) -> List<Fitted> {
+fn parts_in(edit tx: Tx, placed: [Placed]) -> List<Fitted> {
   tx.all<Fitted>("""
     select fitting.position_id, part.*
     from {access.fittings()} join {access.parts()} on part.id = fitting.part_id
-    where fitting.position_id = any({positions.map(position => position.id.value)})
+    where fitting.position_id = any({placed.map(each => each.position.id.value)})
       and fitting.removed_at is null
     """)
 }

@@ -4,13 +4,17 @@ import server/db { Tx }
 import server/http
 import server/verbs { Verbs }
 import ./access { Supervisor }
-import ./fitness { Mount, WornPart }
-import ./inspection
+import ./fitness { WornPart }
+import ./inspection { Inspected }
 import ./terms { Km }
 import ./trams { Tram }
 
 pub fn add_routes(edit router: http.Router<Text>) {
-  router.query("GET /reports/near-limit", near_limit)
+  // The report holds every fitted part's stays at once. The usual limits would stop it at about
+  // 200,000 of those, long before its time is up.
+  router.with(http.Options { cpu: 5s, memory: 1 << 30 }, group => {
+    group.query("GET /reports/near-limit", near_limit)
+  })
 }
 
 type MarginKm = Km where it >= 0, "can't be negative"
@@ -19,17 +23,18 @@ data Margin is http.Query { within_km: MarginKm = 5_000 }
 data WornTram is Json { tram: Text, parts: List<WornPart> }
 data NearLimit is Json { trams: List<WornTram> }
 
-data Inspected { tram: Tram, mounts: List<Mount> }
-
-// It inspects each tram as a release does, so the two can't disagree.
+// It makes the same inspection as a release, so the two can't disagree.
 fn near_limit(_: Supervisor, edit tx: Tx, margin: Margin) -> NearLimit {
   claim if succeeds {
-    last inspect_fleet returned fleet
+    last all_trams returned all
+      and last inspection.inspect(fleet: all) returned fleet
+      and fleet.map(each => each.tram) == all
       and lists_each_worn_part(result.trams, fleet, margin.within_km)
       and lists_nothing_else(result.trams, fleet, margin.within_km)
   }
 
-  NearLimit { trams: worn_trams(inspect_fleet(edit tx), margin.within_km) }
+  fleet = all_trams(edit tx)
+  NearLimit { trams: worn_trams(inspection.inspect(edit tx, fleet), margin.within_km) }
 }
 
 spec fn lists_each_worn_part(listed: [WornTram], fleet: [Inspected], within_km: Km) -> Bool {
@@ -71,21 +76,6 @@ fn worn_trams(fleet: [Inspected], within_km: Km) -> List<WornTram> {
 
   found.sort_by(worn => worn.parts[0].assured_km())
   found
-}
-
-fn inspect_fleet(edit tx: Tx) -> List<Inspected> {
-  // No tram is left out, and each comes with its own parts.
-  claim if succeeds {
-    last all_trams returned trams and result.map(each => each.tram) == trams
-  }
-
-  claim if succeeds {
-    every each in result {
-      any inspection.mounts(_, tram) returned mounts { each.tram == tram and each.mounts == mounts }
-    }
-  }
-
-  all_trams(edit tx).map(tram => Inspected { tram, mounts: inspection.mounts(edit tx, tram) })
 }
 
 fn all_trams(edit tx: Tx) -> List<Tram> {
