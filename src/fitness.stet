@@ -1,5 +1,4 @@
 // Whether a tram may carry passengers, given what's on it.
-import format { Flat }
 import json { Json }
 import ./terms { Kind, Km }
 
@@ -29,16 +28,15 @@ pub data WornPart is Json {
   total_km: Km,
   unconfirmed_km: Km,
   remaining_km: Km,
+  open_swaps: List<OpenSwap>? = none,  // Only the parts in `Obstacles.unconfirmed` show these.
 }
 
 // What the part has left if it really ran all of its unconfirmed distance.
 pub fn WornPart.assured_km(self) -> Km { @remaining_km - @unconfirmed_km }
 
-pub data UnconfirmedPart is Json { worn: Flat<WornPart>, open_swaps: List<OpenSwap> }
-
 pub data Obstacles is Json {
   expired: List<WornPart>,
-  unconfirmed: List<UnconfirmedPart>,
+  unconfirmed: List<WornPart>,
   empty_positions: List<Text>,
 }
 
@@ -118,16 +116,16 @@ pub spec fn are_named(obstacles: Obstacles, mounts: [Mount]) -> Bool {
 
   names_unconfirmed = every mount in mounts {
     if mount.part is some(part) and is_in_doubt(part) {
-      any each in obstacles.unconfirmed { describes(each.worn.value, mount) }
+      any worn in obstacles.unconfirmed { describes(worn, mount) }
     }
   }
 
-  names_only_unconfirmed = every each in obstacles.unconfirmed {
+  names_only_unconfirmed = every worn in obstacles.unconfirmed {
     any mount in mounts {
-      describes(each.worn.value, mount)
+      describes(worn, mount)
         and mount.part is some(part)
         and is_in_doubt(part)
-        and each.open_swaps == part.open_swaps
+        and worn.open_swaps == some(part.open_swaps)
     }
   }
 
@@ -157,14 +155,14 @@ pub fn obstacles(mounts: [Mount]) -> Obstacles {
   claim result.is_empty() == is_fit(mounts)
   claim are_named(result, mounts)
 
-  var expired = List<WornPart>(), unconfirmed = List<UnconfirmedPart>()
+  var expired = List<WornPart>(), unconfirmed = List<WornPart>()
   for mount in mounts {
     part = mount.part else continue
     worn = part.worn_at(mount.position)
     if worn.remaining_km <= 0 {
       expired.push(worn)
     } else if worn.assured_km() <= 0 {
-      unconfirmed.push(UnconfirmedPart { worn: Flat(worn), open_swaps: part.open_swaps })
+      unconfirmed.push(WornPart { ..worn, open_swaps: part.open_swaps })
     }
   }
 

@@ -127,14 +127,23 @@ fn assemble(fleet: [Tram], placed: [Placed], fitted: [Fitted], stints: [Stint]) 
   by_part = stints.group_by(stint => stint.stay.part_id)
   fleet.map(tram => Inspected {
     tram,
-    mounts: (by_tram.get(tram.id.value) else []).map(each => Mount {
-      position: each.position.name,
-      kind: each.position.kind,
-      is_required: each.position.is_required,
-      part: by_position.get(each.position.id.value).map(held => {
-        part = held[0].part
-        fitted_part(part, by_part.get(part.id.value) else [])
-      }),
+    mounts: (by_tram.get(tram.id.value) else []).map(each => {
+      mount = Mount {
+        position: each.position.name,
+        kind: each.position.kind,
+        is_required: each.position.is_required,
+        part: by_position.get(each.position.id.value).map(held => {
+          part = held[0].part
+          own = by_part.get(part.id.value) else []
+          prove fitted.has(held[0]) and held[0].position_id == each.position.id.value
+          prove own == stints.filter(stint => stint.stay.part_id == part.id.value)
+          proof totals.only_its_own_stints_count(part, stints)
+          fitted_part(part, own)
+        }),
+      }
+
+      prove shows(mount, each.position, fitted, stints)
+      mount
     }),
   })
 }

@@ -77,16 +77,15 @@ data Refusal is Json { error: Text, code: Text, obstacles: Obstacles }
 spec fn explains(sent: Refusal, mounts: [Mount]) -> Bool {
   fitness.are_named(sent.obstacles, mounts)
     and (every part in sent.obstacles.expired { sent.error.contains(part.serial) })
-    and every part in sent.obstacles.unconfirmed { sent.error.contains(part.worn.value.serial) }
+    and every part in sent.obstacles.unconfirmed { sent.error.contains(part.serial) }
 }
 
 fn refusal(tram: Tram, obstacles: Obstacles) -> Refusal {
   claim every part in obstacles.expired { result.error.contains(part.serial) }
-  claim every part in obstacles.unconfirmed { result.error.contains(part.worn.value.serial) }
+  claim every part in obstacles.unconfirmed { result.error.contains(part.serial) }
 
   expired = obstacles.expired.map(part => "{name_of(part)} has used up its life")
-  unconfirmed =
-    obstacles.unconfirmed.map(part => "{name_of(part.worn.value)} may have used up its life")
+  unconfirmed = obstacles.unconfirmed.map(part => "{name_of(part)} may have used up its life")
   empty = obstacles.empty_positions.map(position => "{position} is empty")
   reasons = expired + unconfirmed + empty
   Refusal {

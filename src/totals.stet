@@ -156,6 +156,12 @@ pub spec fn unconfirmed_meters(part: Part, stints: [Stint]) -> Int {
   meters_of(part, stints, false)
 }
 
+pub proof fn only_its_own_stints_count(part: Part, stints: [Stint]) {
+  spec own = stints.filter(stint => stint.stay.part_id == part.id.value)
+  claim total_meters(part, own) == total_meters(part, stints)
+  claim unconfirmed_meters(part, own) == unconfirmed_meters(part, stints)
+}
+
 pub data Wear { total_km: Km, unconfirmed_km: Km, open_swaps: List<OpenSwap> }
 
 // `stints` may have other parts' too.
