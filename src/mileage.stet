@@ -108,16 +108,12 @@ pub proof fn started_and_cut_runs_are_all(runs: [Run], period: Period) {
       - if period.removed_at is some(end) { meters_to_go(runs, end) } else { 0 }
 
   run = runs.last() else return
-  earlier = runs[..runs.size - 1]
-  started_and_cut_runs_are_all(earlier, period)
+  started_and_cut_runs_are_all(runs[..runs.size - 1], period)
+
+  // The last run may be under way at either end.
   one_more_to_go(runs, period.fitted_at)
   if period.removed_at is some(end) { one_more_to_go(runs, end) }
   prove run.odometer(run.ended_at) == run.km.units
-  prove runs.sum(each => share(each, period))
-    == earlier.sum(each => share(each, period)) + share(run, period)
-  prove runs.filter(each => starts_in(each, period)).sum(each => each.km.units)
-    == earlier.filter(each => starts_in(each, period)).sum(each => each.km.units)
-      + if starts_in(run, period) { run.km.units } else { 0 }
 }
 
 proof fn one_more_to_go(runs: [Run], moment: Moment) {
@@ -128,9 +124,6 @@ proof fn one_more_to_go(runs: [Run], moment: Moment) {
     == meters_to_go(runs[..runs.size - 1], moment)
       + (if run.started_at < moment { run.km.units } else { 0 })
       - run.odometer(moment)
-
-  prove if moment <= run.started_at { run.odometer(moment) == 0 }
-  prove if moment >= run.ended_at { run.odometer(moment) == run.km.units }
 }
 
 // How far the tram had gone by then, at a steady speed.
