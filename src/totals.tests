@@ -72,6 +72,35 @@ test "a part earns its hours of its own tram's runs, wherever its fitting begins
   })
 }
 
+// A tram's page reads both parts together, and a part's page reads it alone. A is away from 2 to 7,
+// and B's stay overlaps that gap in every way.
+test "parts that share a tram's readings each earn their own hours" {
+  set_time_limit(120s)
+  start = each(0..9)
+  end = each(start + 1..=9)
+  with_server(() => {
+    depot = new_depot()
+    for run in [hours_run(1, 3, 2), hours_run(3, 5, 20), hours_run(6, 8, 200)] {
+      _ = depot.logged(run)
+    }
+
+    swapped = depot.swap_all([
+      SwapSent { on: "A", at: february(1, 0) },
+      SwapSent { off: "A", at: february(1, 2) },
+      SwapSent { on: "A", at: february(1, 7) },
+      SwapSent { position: "rear", on: "B", at: february(1, start) },
+      SwapSent { position: "rear", off: "B", at: february(1, end) },
+      SwapSent { position: "rear", on: "B" },
+    ])
+    expect swapped.status() == 201
+
+    km_by_hour = [0, 1, 1, 10, 10, 0, 100, 100, 0]
+    shown = depot.supervisor.get("/trams/T1")
+    expect shown.json_at("positions.0.part.total_km") == "101.000" and depot.total("A") == 101
+    expect shown.json_at("positions.1.part.total_km") == "{km_by_hour[start..end].sum()}.000"
+  })
+}
+
 fn hours_run(start: Int, end: Int, km: Km) -> RunSent {
   RunSent { started_at: february(1, start), ended_at: february(1, end), km }
 }
