@@ -25,6 +25,9 @@ None.
 - A release goes by the records as they were when it began, and for now doesn't lapse. A part that
   expires afterward blocks the next release and shows in the report, but nobody is alerted.
 - A late entry or a correction counts at once, in the report too.
+- Unconfirmed distance goes back to the position's previous swap even if the records have the part
+  elsewhere for some of that time. The part that's on record there still earns it too.
+- A swap with no `off` is open if its position held a part, but adds to no unconfirmed distance.
 - A swap that fits an expired part is recorded, and so is a run by a tram that wasn't released,
   since both have happened.
 - A swap can't be in the future, and a run can't end there.

@@ -100,23 +100,27 @@ A proof can't see what a statement does. So these hold for any rows that the dat
 that it returns the right ones is only tested. They also go by what has been entered: a release
 doesn't wait for a missing run, or for a missing swap that no other swap reveals.
 - **Releases.** On any route, a release is only saved if the same transaction has inspected that
-  tram, and found every part under its limit and no required position empty. Such a tram is
-  released, unless a statement fails. Any other gets 409, whose `obstacles` have each expired part
-  and each empty required position, and no others. Its `error` has each expired serial too.
-- **Inspections.** Each position that was read is shown with the part that was found there, that
-  part's limit and its total. `GET /trams/:number` gives the verdict and obstacles that a release
-  would.
+  tram, and found no required position empty, and every part's total and unconfirmed distance
+  together under its limit. It's saved with the names of just the positions that were found empty.
+  Such a tram is released, unless a statement fails. Any other gets 409, whose `obstacles` have each
+  expired part, each unconfirmed one and each empty required position, and no others. Its `error`
+  has each of those serials too.
+- **Inspections.** Each position that was read is shown under its own tram, with the part that was
+  found there, and that part's limit, total and unconfirmed distance. `GET /trams/:number` gives the
+  verdict and obstacles that a release would.
 - **Totals.** A total is the part's prior distance, plus what it earned in each of its own fittings.
-  A fitting earns its share of every run of its tram's, provided that one query gives the sum of the
-  runs that lie wholly within it, and another gives the runs that it begins or ends in.
+  Its unconfirmed distance is what it would have earned in the periods that were found before its
+  open swaps. Each of those earns its share of every run of its tram's, provided that the database
+  gives the sum of the runs that start within it, and the runs that it begins or ends in.
 - **Shares.** A part's share of a run is within a meter of its share of the time. It's nothing if
   the part wasn't there, and the whole run if it was there throughout. However many swaps a position
   has, its parts never earn more than the run between them, and they earn all of it if the position
   was filled beforehand and has never been left empty.
 - **Fittings.** From a position's swaps, each part's fitting lasts until the next swap, and no two
   overlap. Storing them isn't proved, but the database checks it.
-- **The report** inspects every tram that was read, and lists each part within the margin under its
-  own tram, and no other. Its order is only tested.
+- **The report** makes a release's inspection of every tram that was read. It lists each part that's
+  within the margin, counting its unconfirmed distance, under its own tram, and no other. Its order
+  is only tested.
 - **Roles.** A route that asks for a mechanic, a dispatcher, a supervisor or the admin lets no other
   role in. Finding a token's role is only tested.
 
@@ -137,17 +141,21 @@ These hold whichever route writes, and src/database.stet has them.
   that holds what it was, and that correction never changes.
 
 ### Only tested
-- All of the SQL: finding a tram, its positions and its parts, the two queries for a fitting's runs,
-  and what each write saves. So it's only tested that a total doesn't depend on the order of entry.
+- All of the SQL: finding a tram, its positions and its parts, adding up runs, and what each write
+  saves. So it's only tested that a total doesn't depend on the order of entry, and that the report
+  and a release are given the same distances.
+- Finding the open swaps and how far back each goes, listing them as `open_swaps`, and that a saved
+  swap never becomes open.
 - That a correction saves the right replacement, caller and reason; the other refusals; which role
   each route asks for; and retries.
 - Races. Swaps, runs, corrections and releases race in simulation, and all but new runs also race
   through two real copies.
 
 The server is compared with a plain model, over generated late entries and corrections of swaps, runs
-and parts. That covers totals, releases and the report. The queries for a fitting's runs are also
-tried at each boundary, and each of the database's rules is sent writes that break it.
+and parts. That covers totals, open swaps, releases and the report. The query that adds up runs is
+also tried at each boundary, and each of the database's rules is sent writes that break it.
 
-slow/full_depot.py times 200 trams and 4,000 parts with ten years of history. There a release took
-20 to 100 ms and the report 2 to 19 s, depending on the machine. The report slows with each run that
-a fitted part has made, and a request's limit is 30 s.
+slow/full_depot.py times 200 trams and 4,000 parts with ten years of history. There, on four cores, a
+release took about 10 ms and the report 0.5 s. The report slows with the number of runs and with the
+number of fittings that the fitted parts have had, and a request's limit is 30 s. With six times as
+many fittings, on different days, it took 6 s and 180 MB.
