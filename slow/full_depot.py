@@ -65,8 +65,8 @@ with running():
     swap = {"tram": "T10", "position": "p0", "off": "W1", "at": "2019-06-01T00:00:00Z"}
     timed(mechanic, "POST", "/swaps", {"swaps": [swap]})
 
-    # W1 then comes off T11, where the records have another part, and goes back on T10.
+    # W1 then comes off T11, where the records have had another part for 364.5 runs, and goes back on T10.
     marked = {"tram": "T11", "position": "p0", "off": "W1", "at": "2020-01-01T00:00:00Z", "is_out_of_order": True}
     timed(mechanic, "POST", "/swaps", {"swaps": [marked, {"tram": "T10", "position": "p0", "on": "W1"}]})
     first = timed(supervisor, "GET", "/reports/near-limit")["trams"][0]["parts"][0]
-    assert first["serial"] == "W1" and first["unconfirmed_km"] == 730_000 - first["total_km"] > 0, first
+    assert first["serial"] == "W1" and first["unconfirmed_km"] == 364.5 * 200, first
