@@ -1,30 +1,46 @@
 # Notes
 
 ## Open questions
-None.
+- A part's fitting and a period of its unconfirmed distance can overlap on one tram, at two
+  positions. Should a duty in that time be pending once or twice? For now it's twice, as its run
+  would count once in `total_km` and again in `unconfirmed_km`.
 
 ## What must always hold
-1. A tram is never released while a fitted part's total and unconfirmed distance together reach its
-   limit, and the refusal names each such part.
+1. A tram is never released while a fitted part's total, unconfirmed and pending distance, with the
+   new duty, together reach its limit, even if supervisors submit together. The refusal names each
+   such part.
 2. One serial is never in two positions at once, even if mechanics submit together.
 3. One position never holds two parts at once, even if mechanics submit together.
 4. A part earns mileage only while it's fitted, on every tram that it has been on. Its total is the
    same however late, and in whatever order, the swaps and the distances were entered.
 5. No distance is lost or counted twice, whether it's split around a swap or sent again.
-6. Only mechanics record swaps, only dispatchers log distance, and only supervisors release trams.
-7. Correcting a swap, a run or a part erases nothing: the first entry stays, with who changed it
-   and why.
+6. Only mechanics record swaps, only dispatchers log distance, and only supervisors release trams or
+   cancel duties.
+7. Correcting a swap, a run or a part, or cancelling a duty, erases nothing: the first entry stays,
+   with who changed it and why.
 8. The fittings, which rules 1 to 5 go by, are always those that follow from the swaps.
-9. The report and a release always agree on a part's distances.
+9. The reports and a release always agree on a part's distances.
 10. A saved swap that isn't open never becomes open.
+11. A planned distance never enters a total, and no time counts as both run and pending.
+12. A tram's uncancelled duties never overlap.
+13. A duty is outstanding exactly while it isn't cancelled and no run that isn't void names it.
 
 ## Other rules
 - A part has used up its life when its total reaches its limit, and not only when it passes it.
 - An empty position blocks a release, unless a supervisor has marked it as not required.
 - Each new release keeps the names of all of the positions that were empty then, required or not.
-- A release goes by the records as they were when it began, and for now doesn't lapse. A part that
-  expires afterward blocks the next release and shows in the report, but nobody is alerted.
-- A late entry or a correction counts at once, in the report too.
+- A release goes by the records as they were when it began, and nothing cancels it by itself. A part
+  that expires afterward blocks the next release and shows in the reports, but nobody is alerted.
+- A release's body may be empty. Any other has to be a JSON object with no field but `duty`, so that
+  a misspelled duty isn't taken for none.
+- Only the parts that are fitted now can block a release, even if its duty is in the past.
+- A late entry, a correction or a cancellation counts at once, in the reports too.
+- A duty that runs cover in full has nothing pending, but is outstanding until a run names it.
+- Several runs may name one duty. A run that only touches a duty doesn't overlap it.
+- A run shows `settles` even if it's empty, in the order given, with each id once. A replacement
+  doesn't inherit it.
+- Before an open swap that's its position's first, all of the tram's earlier duties are pending,
+  even those from before its first run.
 - Unconfirmed distance goes back to the position's previous swap even if the records have the part
   elsewhere for some of that time. The part that's on record there still earns it too.
 - A swap with no `off` is open if its position held a part, but adds to no unconfirmed distance.
@@ -35,12 +51,14 @@ None.
   another at the same time.
 - A part can't be fitted or taken off while the records have it elsewhere, even by a swap that's out
   of order. Its removal from there has to be entered first, or in the same request.
-- A run lasts at most 25 hours, covers at most 5,000 km, and may cross midnight.
+- A run or a duty lasts at most 25 hours, covers at most 5,000 km, and may cross midnight.
 - Serials, tram numbers and positions' names ignore case, and can't be changed. They have up to 64
   ASCII letters, digits, `-`, `_` and `.`, and a serial may have `/`, which is `%2F` in a path.
   What's between its slashes, or after the last, can't be just `.` or `..`.
 - The kind of a part or a position can't be changed once it has a fitting, past or present.
 - Trams, positions and parts are never deleted. A position's earlier settings aren't kept.
-- Any mechanic may correct any swap, and any dispatcher any run. No role outranks another.
-- A release ignores `Idempotency-Key`, and is checked afresh each time. So a retry may record two.
+- Any mechanic may correct any swap, and any dispatcher any run. Any supervisor may cancel any duty.
+  No role outranks another.
+- A release ignores `Idempotency-Key`, and is checked afresh each time. So a retry may record two,
+  or get `duty_overlaps` if it has a duty.
 - One request has at most 200 swaps or 200 positions.
