@@ -213,10 +213,16 @@ pub type Releases {}
 
 Releases is tables.Shared {
   name = "release"
-  fixed = ["tram_id", "released_by", "released_at", "empty_positions"]
+  fixed = ["tram_id", "released_by", "released_at", "empty_positions", "starts_at", "ends_at", "km"]
 }
 
 pub fn releases() -> sql.Rows<Releases> { Releases.rows().read_only() }
+
+// The releases that have a duty, and haven't been cancelled.
+pub fn duties() -> sql.Rows<Releases> {
+  releases().where("starts_at is not null and cancelled_at is null")
+}
+
 pub fn releases_to_record(_: Supervisor) -> sql.Writable<Releases, sql.Everyone> { Releases.rows() }
 
 pub type PartCorrections {}

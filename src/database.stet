@@ -261,6 +261,28 @@ pub Migrations is db.Schema {
     db_rules.on_update("changed_fitting_spans_no_removal", "fitting", spans_no_removal).ignorable(),
     // It's null in a release that was saved before these were kept.
     db.step("add_release_empty_positions", "alter table release add column empty_positions text[]"),
+    // These are null in a release that has no duty.
+    db.step(
+      "add_release_duty",
+      """
+        alter table release
+          add column starts_at timestamptz,
+          add column ends_at timestamptz,
+          add column km numeric(7, 3) check (km between 0 and 5000),
+          add column cancelled_by bigint references account,
+          add column cancelled_at timestamptz,
+          add column cancel_reason text,
+          add check (num_nulls(starts_at, ends_at, km) in (0, 3)),
+          add check (num_nulls(cancelled_by, cancelled_at, cancel_reason) in (0, 3)),
+          add check (starts_at < ends_at and ends_at - starts_at <= interval '25 hours'),
+          add check (starts_at is not null or cancelled_at is null),
+          add constraint duties_never_overlap exclude using gist (
+            int8range(tram_id, tram_id, '[]') with =, tstzrange(starts_at, ends_at) with &&)
+            where (starts_at is not null and cancelled_at is null);
+        create index duty_by_tram on release (tram_id, starts_at)
+          where starts_at is not null and cancelled_at is null
+        """,
+    ),
   ]
 }
 

@@ -25,12 +25,12 @@ import ./trams
 // On any route, a release is only saved for a tram that the same transaction has found fit.
 claim never uses access.releases_to_record except [releases.save]
 
-claim before releases.save(_, _, released, _) inside db.change {
+claim before releases.save(_, _, released, _, _) inside db.change {
   last inspection.mounts(tram: released) returned mounts and fitness.is_fit(mounts)
 }
 
 // It keeps the name of each position that was empty in that inspection.
-claim before releases.save(_, _, released, names) inside db.change {
+claim before releases.save(_, _, released, _, names) inside db.change {
   last inspection.mounts(tram: released) returned mounts
     and releases.are_all_empty_in(names, mounts)
 }

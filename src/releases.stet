@@ -4,11 +4,12 @@ import sql { Row }
 import server/db { Page, Tx }
 import server/http { SignedIn }
 import server/owned
-import server/row
 import server/verbs { Verbs }
 import ./access { Supervisor }
+import ./duties { Duty }
 import ./fitness { Mount, Obstacles, WornPart }
 import ./inspection
+import ./mileage { RunKm }
 import ./terms { Label }
 import ./trams { Tram }
 
@@ -20,11 +21,30 @@ pub fn add_routes(edit router: http.Router<Text>) {
 }
 
 // `empty_positions` is none if the release was saved before those were kept.
-data Release is Json, Row {
+data Release is Json {
   id: Int,
   released_by: Int,
   released_at: Moment,
   empty_positions: List<Text>?,
+  duty: Duty? = none,
+}
+
+Release is Row { skip duty }
+
+// A row can't hold an optional record, so the duty's columns are read beside the rest.
+data ReleaseRow is Row { release: Release, starts_at: Moment?, ends_at: Moment?, km: RunKm? }
+
+fn ReleaseRow.duty(self) -> Duty? {
+  Duty { starts_at: try @starts_at, ends_at: try @ends_at, km: try @km }
+}
+
+fn ReleaseRow.shown(self) -> Release { Release { ..@release, duty: @duty() } }
+
+data NewRelease is Json { duty: Duty? = none }
+
+// A release with no duty needs no body.
+fn duty_in(body: http.Body, new: http.Later<NewRelease>) -> Duty? {
+  if body.bytes.is_empty() { none } else { new.read().duty }
 }
 
 // Whether these are the names of all of the empty positions, required or not, in the tram's order.
@@ -32,43 +52,69 @@ pub spec fn are_all_empty_in(names: [Text], mounts: [Mount]) -> Bool {
   names == mounts.filter(mount => mount.part is none).map(mount => mount.position)
 }
 
-fn release(supervisor: Supervisor, edit tx: Tx, number: Label) -> http.Response {
+fn release(
+  supervisor: Supervisor,
+  edit tx: Tx,
+  number: Label,
+  body: http.Body,
+  new: http.Later<NewRelease>,
+) -> http.Response {
   // A release is only saved for a tram that has just been inspected and found fit.
-  claim before save(_, _, released, _) {
+  claim before save(_, _, released, _, _) {
     last inspection.mounts(tram: released) returned mounts and fitness.is_fit(mounts)
   }
 
   // The tram that was asked for is released if it's fit. If not, the reply says what's in the way.
   claim if succeeds {
-    last trams.find(number: number) returned tram
+    last duty_in returned duty
+      and last trams.find(number: number) returned tram
       and last inspection.mounts(tram: tram) returned mounts
       and if fitness.is_fit(mounts) {
-        result.status == 201 and save(tram: tram) returned _
+        result.status == 201 and save(tram: tram, duty: duty) returned _
       } else {
         result.status == 409
-          and result.bytes() is some(body)
-          and any sent: Refusal { json.spells(body, sent) and explains(sent, mounts) }
+          and result.bytes() is some(bytes)
+          and any sent: Refusal { json.spells(bytes, sent) and explains(sent, mounts) }
       }
   }
 
   // It turns no tram down for any other reason.
-  claim if fails { trams.find failed or inspection.mounts failed or save failed }
+  claim if fails {
+    duty_in failed
+      or trams.find failed
+      or duties.check_is_free failed
+      or inspection.mounts failed
+      or save failed
+  }
 
+  duty = duty_in(body, new)
   tram = trams.find(edit tx, number)
+  if duty is some(wanted) { duties.check_is_free(edit tx, tram, wanted) }
+
   mounts = inspection.mounts(edit tx, tram)
   obstacles = fitness.obstacles(mounts)
   if not obstacles.is_empty() { return http.json(409, json.encode(refusal(tram, obstacles))) }
 
   empty_positions = mounts.filter(mount => mount.part is none).map(mount => mount.position)
-  http.json(201, json.encode(save(supervisor, edit tx, tram, empty_positions)))
+  http.json(201, json.encode(save(supervisor, edit tx, tram, duty, empty_positions)))
 }
 
-fn save(supervisor: Supervisor, edit tx: Tx, tram: Tram, empty_positions: [Text]) -> Release {
-  row.required(tx.execute_one<Release>("""
+fn save(
+  supervisor: Supervisor,
+  edit tx: Tx,
+  tram: Tram,
+  duty: Duty?,
+  empty_positions: [Text],
+) -> Release {
+  saved = tx.execute_one<ReleaseRow>("""
     insert into {access.releases_to_record(supervisor)}
-      (tram_id, released_by, released_at, empty_positions)
-    values ({tram.id}, {supervisor.id}, {Clock.now()}, {empty_positions}::text[]) returning *
-    """))
+      (tram_id, released_by, released_at, empty_positions, starts_at, ends_at, km)
+    values ({tram.id}, {supervisor.id}, {Clock.now()}, {empty_positions}::text[],
+      {duty?.starts_at}, {duty?.ends_at}, {duty?.km})
+    on conflict do nothing returning *
+    """)
+    else fail duties.overlap()
+  saved.shown()
 }
 
 data Refusal is Json { error: Text, code: Text, obstacles: Obstacles }
@@ -104,5 +150,7 @@ fn list_releases(
   paging: owned.Wanted<100>,
 ) -> Page<Release> {
   tram = trams.find(edit tx, number)
-  tx.page<Release>(access.releases().where("tram_id = {tram.id}"), "id desc", paging.page())
+  own = access.releases().where("tram_id = {tram.id}")
+  page = tx.page<ReleaseRow>(own, "id desc", paging.page())
+  Page { items: page.items.map(row => row.shown()), next: page.next }
 }

@@ -124,6 +124,22 @@ pub fn Depot.release(self, tram: Str = "T1") -> Reply {
   @supervisor.post("/trams/{tram}/releases", "")
 }
 
+pub data DutySent is Json { starts_at: Moment, ends_at: Moment, km: Km }
+
+// A duty from 06:00 to 22:00 on that day in February.
+pub fn day_duty(day: Int, km: Km) -> DutySent {
+  DutySent { starts_at: february(day, 6), ends_at: february(day, 22), km }
+}
+
+pub fn Depot.release_for(self, duty: DutySent, tram: Str = "T1") -> Reply {
+  @supervisor.post("/trams/{tram}/releases", json.object().put("duty", duty).finish())
+}
+
+// For a release that has to be granted. Returns its id.
+pub fn Depot.released_for(self, duty: DutySent, tram: Str = "T1") -> Int {
+  @release_for(duty, tram).int_at("id")
+}
+
 pub fn Depot.correct_run(self, id: Int, replacement: RunSent?) -> Reply {
   body = json.object().put("reason", "a slip").put("replacement", replacement).finish()
   @dispatcher.post("/runs/{id}/correction", body)

@@ -1,0 +1,73 @@
+import tasks
+import server/scenarios
+import ./scenes { DutySent, SwapSent, day_duty, february, is_refused, new_depot, with_server }
+
+with scenarios
+
+test "a release shows its duty, in its reply and in the list" {
+  with_server(() => {
+    depot = new_depot()
+    _ = depot.swapped(SwapSent { on: "A", at: february(1) })
+    released = depot.release_for(day_duty(2, 180.5))
+    expect released.json_at("duty")
+      == `{"starts_at":"2027-02-02T06:00:00.000Z","ends_at":"2027-02-02T22:00:00.000Z","km":180.500}`
+    expect depot.mechanic.get("/trams/T1/releases").json_at("items") == "[{released.body}]"
+
+    for body in ["", `{}`, `{"duty":null}`] {
+      plain = depot.supervisor.post("/trams/T1/releases", body)
+      expect plain.status() == 201 and not plain.body.contains("duty")
+    }
+
+    for body in [`{"dutty":{}}`, `{"duty":{"km":5}}`] {
+      expect depot.supervisor.post("/trams/T1/releases", body).status() == 400
+    }
+  })
+}
+
+test "a duty has a run's limits, but may be in the future" {
+  with_server(() => {
+    depot = new_depot()
+    _ = depot.correct_part("A", 10_000, none)
+    _ = depot.swapped(SwapSent { on: "A", at: february(1) })
+    duty = DutySent { starts_at: february(28, 48), ends_at: february(28, 73), km: 5_000 }
+    for ends_at in [february(28, 47), february(28, 48), duty.ends_at + 1ms] {
+      expect depot.release_for(DutySent { ..duty, ends_at }).status() == 400
+    }
+
+    expect depot.release_for(DutySent { ..duty, km: -0.001 }).status() == 400
+    expect depot.release_for(DutySent { ..duty, km: 5_000.001 }).status() == 400
+    expect depot.release_for(duty).status() == 201
+    expect depot.release_for(day_duty(2, 0)).status() == 201
+  })
+}
+
+test "a tram's duties may touch but not overlap, and that's judged before its fitness" {
+  with_server(() => {
+    depot = new_depot()
+    _ = depot.swap_all([SwapSent { on: "A" }, SwapSent { tram: "T2", on: "B" }])
+    for duty in [day_duty(2, 10), hours(22, 24), hours(5, 6)] { _ = depot.released_for(duty) }
+    _ = depot.released_for(day_duty(2, 10), "T2")
+
+    _ = depot.swapped(SwapSent { off: "A" })
+    for duty in [hours(4, 6), hours(6, 22), hours(9, 10), hours(23, 25), hours(4, 25)] {
+      expect is_refused(depot.release_for(duty), 409, "duty_overlaps")
+    }
+
+    expect is_refused(depot.release_for(hours(24, 25)), 409, "not_fit")
+    expect depot.mechanic.get("/trams/T1/releases").int_at("items.size") == 3
+  })
+}
+
+test "when a tram is released twice at once for the same hours, one is saved" {
+  with_server(() => {
+    depot = new_depot()
+    _ = depot.swapped(SwapSent { on: "A" })
+    replies = simulate(only: [], () => tasks.map_index(2, i => depot.release_for(hours(6 + i, 22))))
+    expect replies.count(reply => reply.status() == 201) == 1
+    expect replies.count(reply => is_refused(reply, 409, "duty_overlaps")) == 1
+  })
+}
+
+fn hours(start: Int, end: Int) -> DutySent {
+  DutySent { starts_at: february(2, start), ends_at: february(2, end), km: 10 }
+}
