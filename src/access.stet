@@ -225,6 +225,19 @@ pub fn duties() -> sql.Rows<Releases> {
 
 pub fn releases_to_record(_: Supervisor) -> sql.Writable<Releases, sql.Everyone> { Releases.rows() }
 
+pub type Settlements {}
+
+Settlements is tables.Shared {
+  name = "settlement"
+  fixed = ["run_id", "release_id"]
+}
+
+pub fn settlements() -> sql.Rows<Settlements> { Settlements.rows().read_only() }
+
+pub fn settlements_to_record(_: Dispatcher) -> sql.Writable<Settlements, sql.Everyone> {
+  Settlements.rows()
+}
+
 pub type PartCorrections {}
 
 PartCorrections is tables.Shared {

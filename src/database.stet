@@ -283,6 +283,31 @@ pub Migrations is db.Schema {
           where starts_at is not null and cancelled_at is null
         """,
     ),
+    // The releases that a run names. They stay when it's voided, but no longer count.
+    db.step(
+      "create_settlement",
+      """
+        create table settlement (
+          id bigserial primary key,
+          run_id bigint not null references run,
+          release_id bigint not null references release,
+          unique (run_id, release_id));
+        create index settlement_by_release on settlement (release_id)
+        """,
+    ),
+    db_rules.always(
+      "settlement_has_its_duty",
+      "settlement",
+      """
+        exists (select 1 from run, release
+          where run.id = settlement.run_id and release.id = settlement.release_id
+            and release.tram_id = run.tram_id
+            and release.starts_at < run.ended_at and run.started_at < release.ends_at
+            and (release.cancelled_at is null or run.voided_at is not null))
+        """,
+    ).ignorable(),
+    db_rules.on_delete("settlement_is_kept", "settlement", "false").ignorable(),
+    db_rules.on_update("settlement_is_final", "settlement", "false").ignorable(),
   ]
 }
 

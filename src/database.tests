@@ -3,7 +3,7 @@ import sql
 import server/scenarios
 import server/test_db
 import ./terms { Km }
-import ./scenes { Depot, SwapSent, day_run, february, new_depot, with_server }
+import ./scenes { Depot, SwapSent, day_duty, day_run, february, new_depot, with_server }
 
 with scenarios
 
@@ -242,5 +242,37 @@ test "a correction has to hold the part's old kind and prior distance too" {
     expect broken_by(["update part set kind = 'wheel' where id = 1"])
       == "part_change_has_correction"
     expect broken_by(["update part set prior_km = 9 where id = 2"]) == "part_change_has_correction"
+  })
+}
+
+// ## Duties
+
+// Releases 1 and 2 are T1's, for the 2nd and the 3rd, and release 3 is T2's, for the 2nd. Release 4
+// has no duty. Run 1 is T1's, on the 2nd, and settles nothing.
+fn depot_with_duties() -> Depot {
+  depot = new_depot()
+  _ = depot.swap_all([SwapSent { on: "A" }, SwapSent { tram: "T2", on: "B" }])
+  for (day, tram) in [(2, "T1"), (3, "T1"), (2, "T2")] {
+    _ = depot.released_for(day_duty(day, 10), tram)
+  }
+
+  _ = (depot.release(), depot.logged(day_run(2, 10)))
+  depot
+}
+
+fn add_settlement(release_id: Int) -> sql.Statement {
+  "insert into settlement (run_id, release_id) values (1, {release_id})"
+}
+
+test "a settlement has to match its run, and can't be changed or deleted" {
+  with_server(() => {
+    depot = depot_with_duties()
+    for id in [2, 3, 4] {
+      expect broken_by([add_settlement(id)]) == "settlement_has_its_duty"
+    }
+
+    _ = depot.correct_run(depot.logged(day_run(3, 10).settling([2])), none)
+    expect broken_by(["delete from settlement"]) == "settlement_is_kept"
+    expect broken_by(["update settlement set id = 99"]) == "settlement_is_final"
   })
 }

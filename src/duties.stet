@@ -3,8 +3,9 @@ import error
 import json { Json }
 import sql { Row }
 import server/db { Tx }
-import ./access
+import ./access { Dispatcher }
 import ./mileage { RunKm }
+import ./refusals
 import ./trams { Tram }
 
 // It has a run's limits, but may be in the future.
@@ -23,4 +24,28 @@ pub fn check_is_free(edit tx: Tx, tram: Tram, duty: Duty) {
 
 pub fn overlap() -> error.Error {
   error.conflict("the tram already has a duty in those hours", "duty_overlaps")
+}
+
+data Settlement is Row { run_id: Int, release_id: Int }
+
+// Records that a new run settles these releases' duties. It fails with 409 unless each has an
+// uncancelled duty of the run's tram, which overlaps the run.
+pub fn settle(dispatcher: Dispatcher, edit tx: Tx, run_id: Int, release_ids: [Int]) {
+  if release_ids.is_empty() { return }
+
+  matching = Set.of(tx.all<Int>("""
+    select release.id from {access.duties()} join {access.runs()} on run.tram_id = release.tram_id
+    where release.id = any({release_ids}) and run.id = {run_id}
+      and release.starts_at < run.ended_at and run.started_at < release.ends_at
+    """))
+  if release_ids.first_where(id => not matching.has(id)) is some(id) {
+    fail refusals.conflict(
+      "wrong_release",
+      `Release {id} has no uncancelled duty for that tram in the run's hours.`,
+      [("id", "{id}")],
+    )
+  }
+
+  settlements = Set.of(release_ids).map(release_id => Settlement { run_id, release_id })
+  _ = tx.insert_all(access.settlements_to_record(dispatcher), settlements)
 }

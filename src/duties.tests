@@ -1,6 +1,8 @@
 import tasks
 import server/scenarios
-import ./scenes { DutySent, SwapSent, day_duty, february, is_refused, new_depot, with_server }
+import ./scenes {
+  DutySent, RunSent, SwapSent, day_duty, day_run, february, is_refused, new_depot, with_server,
+}
 
 with scenarios
 
@@ -65,6 +67,50 @@ test "when a tram is released twice at once for the same hours, one is saved" {
     replies = simulate(only: [], () => tasks.map_index(2, i => depot.release_for(hours(6 + i, 22))))
     expect replies.count(reply => reply.status() == 201) == 1
     expect replies.count(reply => is_refused(reply, 409, "duty_overlaps")) == 1
+  })
+}
+
+test "a run shows the duties that it settles, each once, even when it's void" {
+  with_server(() => {
+    depot = new_depot()
+    _ = depot.swapped(SwapSent { on: "A", at: february(1) })
+    (early, late) = (depot.released_for(hours(5, 7)), depot.released_for(hours(21, 23)))
+    logged = depot.log(day_run(2, 90).settling([late, early, late]))
+    expect logged.json_at("settles") == "[{late},{early}]"
+
+    corrected = depot.correct_run(logged.int_at("id"), day_run(2, 80).settling([early]))
+    expect corrected.json_at("voided.settles") == "[{late},{early}]"
+    expect corrected.json_at("replacement.settles") == "[{early}]"
+    _ = depot.correct_run(corrected.int_at("replacement.id"), day_run(2, 70))
+
+    listed = depot.mechanic.get("/trams/T1/runs")
+    expect [0, 1, 2].map(i => listed.json_at("items.{i}.settles"))
+      == ["[]", "[{early}]", "[{late},{early}]"]
+  })
+}
+
+test "a run only settles its own tram's duties that it overlaps, or nothing is saved" {
+  with_server(() => {
+    depot = new_depot()
+    _ = depot.swap_all([SwapSent { on: "A" }, SwapSent { tram: "T2", on: "B" }])
+    own = depot.released_for(hours(6, 22))
+    wrong_ids = [
+      depot.released_for(hours(5, 6)),
+      depot.released_for(hours(22, 23)),
+      depot.released_for(hours(6, 22), "T2"),
+      depot.release().int_at("id"),
+      999,
+    ]
+    saved = depot.logged(day_run(1, 90))
+    before = depot.mechanic.get("/trams/T1/runs").body
+    for wrong in wrong_ids {
+      run = day_run(2, 90).settling([own, wrong])
+      for reply in [depot.log(run), depot.correct_run(saved, run)] {
+        expect is_refused(reply, 409, "wrong_release") and reply.text_at("id") == "{wrong}"
+      }
+    }
+
+    expect depot.mechanic.get("/trams/T1/runs").body == before
   })
 }
 

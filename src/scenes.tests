@@ -100,7 +100,15 @@ pub fn Depot.correct_swaps(self, ids: [Int], replacements: [SwapSent]) -> Reply 
   @mechanic.post("/swaps/correction", body.finish())
 }
 
-pub data RunSent is Json { tram: Text = "T1", started_at: Moment, ended_at: Moment, km: Km }
+pub data RunSent is Json {
+  tram: Text = "T1",
+  started_at: Moment,
+  ended_at: Moment,
+  km: Km,
+  settles: List<Int>? = none,
+}
+
+pub fn RunSent.settling(self, ids: List<Int>) -> RunSent { RunSent { ..self, settles: ids } }
 
 // A run from 06:00 to 22:00 on that day in February.
 pub fn day_run(day: Int, km: Km, tram: Text = "T1") -> RunSent {
