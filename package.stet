@@ -9,5 +9,6 @@ limits src/main.stet
   only src/access may use server/tables
   only src/fittings may use src/access.fittings_to_rebuild
   only src/swaps may use src/access.swaps_to_record
-  only src/releases may use src/access.releases_to_record
+  only src/releases may use src/access.releases_to_record, src/access.releases_to_cancel
+  only src/duties may use src/access.outstanding_to_refresh
   nobody may use db.unchecked

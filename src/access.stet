@@ -216,6 +216,11 @@ Releases is tables.Shared {
   fixed = ["tram_id", "released_by", "released_at", "empty_positions", "starts_at", "ends_at", "km"]
 }
 
+pub Releases is row_ids.Table {
+  Key = Int
+  fn column() -> row_ids.Column { Releases.whole().ids_in("id") }
+}
+
 pub fn releases() -> sql.Rows<Releases> { Releases.rows().read_only() }
 
 // The releases that have a duty, and haven't been cancelled.
@@ -224,6 +229,18 @@ pub fn duties() -> sql.Rows<Releases> {
 }
 
 pub fn releases_to_record(_: Supervisor) -> sql.Writable<Releases, sql.Everyone> { Releases.rows() }
+
+pub fn releases_to_cancel(_: Supervisor) -> sql.Writable<Releases, sql.Everyone> {
+  Releases.rows().where("cancelled_at is null")
+}
+
+pub type Outstanding {}
+Outstanding is tables.Shared { name = "outstanding" }
+
+pub fn outstanding() -> sql.Rows<Outstanding> { Outstanding.rows().read_only() }
+
+// Runs and releases both change these, so it takes no role. A rule ties them to those tables.
+pub fn outstanding_to_refresh() -> sql.Writable<Outstanding, sql.Everyone> { Outstanding.rows() }
 
 pub type Settlements {}
 

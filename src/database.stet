@@ -308,6 +308,41 @@ pub Migrations is db.Schema {
     ).ignorable(),
     db_rules.on_delete("settlement_is_kept", "settlement", "false").ignorable(),
     db_rules.on_update("settlement_is_final", "settlement", "false").ignorable(),
+    // Nearly every duty is settled, so finding the rest from the settlements would take too long.
+    // The rule makes this table exactly what `duties.refresh` would leave.
+    db.step(
+      "create_outstanding",
+      """
+        create table outstanding (
+          release_id bigint primary key references release,
+          tram_id bigint not null);
+        create index outstanding_by_tram on outstanding (tram_id)
+        """,
+    ),
+    db_rules.always(
+      "outstanding_follows_duty",
+      "release",
+      """
+        (select outstanding.tram_id from outstanding where outstanding.release_id = release.id)
+          is not distinct from case
+            when release.starts_at is not null and release.cancelled_at is null
+              and not exists (select 1 from settlement join run on run.id = settlement.run_id
+                where settlement.release_id = release.id and run.voided_at is null)
+            then release.tram_id end
+        """,
+    ).ignorable(),
+    db_rules.on_delete("release_is_kept", "release", "false").ignorable(),
+    db_rules.on_update(
+      "release_is_only_cancelled",
+      "release",
+      """
+        old.cancelled_at is null and new.cancelled_at is not null
+        and (new.id, new.tram_id, new.released_by, new.released_at, new.empty_positions,
+            new.starts_at, new.ends_at, new.km)
+          is not distinct from (old.id, old.tram_id, old.released_by, old.released_at,
+            old.empty_positions, old.starts_at, old.ends_at, old.km)
+        """,
+    ).ignorable(),
   ]
 }
 

@@ -264,15 +264,89 @@ fn add_settlement(release_id: Int) -> sql.Statement {
   "insert into settlement (run_id, release_id) values (1, {release_id})"
 }
 
+fn drop_outstanding(release_id: Int) -> sql.Statement {
+  "delete from outstanding where release_id = {release_id}"
+}
+
+type ReleaseChange {}
+
+fn cancelling() -> sql.Fragment<ReleaseChange> {
+  "cancelled_by = 4, cancelled_at = now(), cancel_reason = 'snow'"
+}
+
 test "a settlement has to match its run, and can't be changed or deleted" {
   with_server(() => {
     depot = depot_with_duties()
+    rule = "settlement_has_its_duty"
     for id in [2, 3, 4] {
-      expect broken_by([add_settlement(id)]) == "settlement_has_its_duty"
+      expect broken_by([add_settlement(id), drop_outstanding(id)]) == rule
     }
+
+    expect broken_by([add_settlement(1), drop_outstanding(1)]) is none
+    expect broken_by(["update release set {cancelling()} where id = 1"]) == rule
 
     _ = depot.correct_run(depot.logged(day_run(3, 10).settling([2])), none)
     expect broken_by(["delete from settlement"]) == "settlement_is_kept"
-    expect broken_by(["update settlement set id = 99"]) == "settlement_is_final"
+    expect broken_by(["update settlement set id = id + 99"]) == "settlement_is_final"
+  })
+}
+
+test "the outstanding duties are just those that aren't settled or cancelled" {
+  with_server(() => {
+    _ = depot_with_duties().logged(day_run(3, 10).settling([2]))
+    changes: List<sql.Statement> = [
+      drop_outstanding(1),
+      add_settlement(1),
+      "update release set {cancelling()} where id = 1",
+      "update outstanding set tram_id = 2",
+      "insert into outstanding values (2, 1)",
+      "insert into outstanding values (4, 1)",
+      "update run set voided_by = 3, voided_at = now(), void_reason = 'a slip' where id = 2",
+      add_duty(9),
+    ]
+    for change in changes { expect broken_by([change]) == "outstanding_follows_duty" }
+  })
+}
+
+fn add_duty(day: Int) -> sql.Statement {
+  """
+    insert into release (tram_id, released_by, released_at, starts_at, ends_at, km)
+    values (1, 4, now(), {february(day, 21)}, {february(day, 23)}, 10)
+    """
+}
+
+test "a tram's duties can't overlap" {
+  with_server(() => {
+    _ = depot_with_duties()
+    expect broken_by([add_duty(2)]) == "it already exists"
+  })
+}
+
+test "the only change to a release is to cancel it, once" {
+  with_server(() => {
+    _ = depot_with_duties()
+    rule = "release_is_only_cancelled"
+    changes: List<sql.Fragment<ReleaseChange>> = [
+      "id = 9",
+      "tram_id = 2",
+      "released_by = 1",
+      "released_at = {february(2)}",
+      "empty_positions = null",
+      "starts_at = {february(2, 7)}",
+      "ends_at = {february(2, 21)}",
+      "km = 1",
+    ]
+    for change in changes {
+      expect broken_by([
+        drop_outstanding(1),
+        "update release set {change}, {cancelling()} where id = 1",
+      ]) == rule
+    }
+
+    expect broken_by(["update release set km = 1 where id = 1"]) == rule
+    expect broken_by([drop_outstanding(1), "update release set {cancelling()} where id = 1"])
+      is none
+    expect broken_by(["update release set cancel_reason = 'another' where id = 1"]) == rule
+    expect broken_by(["delete from release where id = 1"]) == "release_is_kept"
   })
 }

@@ -48,4 +48,23 @@ pub fn settle(dispatcher: Dispatcher, edit tx: Tx, run_id: Int, release_ids: [In
 
   settlements = Set.of(release_ids).map(release_id => Settlement { run_id, release_id })
   _ = tx.insert_all(access.settlements_to_record(dispatcher), settlements)
+  refresh(edit tx, release_ids)
+}
+
+data OutstandingRow is Row { release_id: Int, tram_id: Int }
+
+// Works out again which of these releases' duties are outstanding. Call it after adding or
+// cancelling one, or voiding a run that names one, or the database's rules will refuse the commit.
+pub fn refresh(edit tx: Tx, release_ids: [Int]) {
+  if release_ids.is_empty() { return }
+
+  table = access.outstanding_to_refresh()
+  tx.execute("delete from {table} where release_id = any({release_ids})")
+  found = tx.all<OutstandingRow>("""
+    select release.id as release_id, release.tram_id from {access.duties()}
+    where release.id = any({release_ids}) and not exists (
+      select 1 from {access.settlements()} join {access.runs()} on run.id = settlement.run_id
+      where settlement.release_id = release.id)
+    """)
+  _ = tx.insert_all(table, found)
 }

@@ -114,6 +114,60 @@ test "a run only settles its own tram's duties that it overlaps, or nothing is s
   })
 }
 
+test "a cancelled duty stays in the list, frees its hours, and can't be settled" {
+  with_server(() => {
+    depot = new_depot()
+    _ = depot.swapped(SwapSent { on: "A" })
+    released = depot.release_for(hours(6, 22))
+    id = released.int_at("id")
+    expect depot.supervisor.post("/releases/{id}/cancellation", `{"reason":" "}`).status() == 400
+
+    cancelled = depot.cancel(id)
+    expect cancelled.status() == 200 and cancelled.body.starts_with(released.body.trim_suffix("}"))
+    expect cancelled.int_at("cancelled_by") == 4
+      and cancelled.text_at("cancel_reason") == "no driver"
+    expect cancelled.text_at("cancelled_at") > released.text_at("released_at")
+    expect depot.mechanic.get("/trams/T1/releases").json_at("items") == "[{cancelled.body}]"
+
+    expect depot.release_for(hours(7, 21)).status() == 201
+    expect is_refused(depot.log(day_run(2, 90).settling([id])), 409, "wrong_release")
+  })
+}
+
+test "a duty can only be cancelled while no run that counts settles it, and only once" {
+  with_server(() => {
+    depot = new_depot()
+    _ = depot.swapped(SwapSent { on: "A" })
+    expect is_refused(depot.cancel(999), 404, "unknown_release")
+    expect is_refused(depot.cancel(depot.release().int_at("id")), 409, "not_outstanding")
+
+    id = depot.released_for(hours(6, 22))
+    run = day_run(2, 45).settling([id])
+    morning = depot.logged(RunSent { ..run, ended_at: february(2, 12) })
+    evening = depot.logged(RunSent { ..run, started_at: february(2, 12) })
+    _ = depot.correct_run(morning, none)
+    expect is_refused(depot.cancel(id), 409, "not_outstanding")
+    expect is_refused(depot.release_for(hours(6, 22)), 409, "duty_overlaps")
+
+    whole = depot.correct_run(evening, run).int_at("replacement.id")
+    expect is_refused(depot.cancel(id), 409, "not_outstanding")
+    _ = depot.correct_run(whole, day_run(2, 90))
+    expect depot.cancel(id).status() == 200
+    expect is_refused(depot.cancel(id), 409, "not_outstanding")
+  })
+}
+
+test "a cancellation that's repeated under its key gets the first reply" {
+  with_server(() => {
+    depot = new_depot()
+    _ = depot.swapped(SwapSent { on: "A" })
+    path = "/releases/{depot.released_for(hours(6, 22))}/cancellation"
+    sue = depot.supervisor.with_header("idempotency-key", "once")
+    (first, second) = (sue.post(path, `{"reason":"snow"}`), sue.post(path, `{"reason":"snow"}`))
+    expect second.status() == 200 and second.body == first.body
+  })
+}
+
 fn hours(start: Int, end: Int) -> DutySent {
   DutySent { starts_at: february(2, start), ends_at: february(2, end), km: 10 }
 }

@@ -24,6 +24,7 @@ import ./trams
 
 // On any route, a release is only saved for a tram that the same transaction has found fit.
 claim never uses access.releases_to_record except [releases.save]
+claim never uses access.releases_to_cancel except [releases.cancel]
 
 claim before releases.save(_, _, released, _, _) inside db.change {
   last inspection.mounts(tram: released) returned mounts and fitness.is_fit(mounts)

@@ -3,7 +3,7 @@ import server/access_test { Customer }
 import server/request_search
 import server/scenarios { TestClient, anonymous }
 import server/test_db
-import ./scenes { Depot, SwapSent, admin, day_run, february, hire, with_server }
+import ./scenes { Depot, SwapSent, admin, day_duty, day_run, february, hire, with_server }
 
 with scenarios
 
@@ -16,6 +16,7 @@ const routes: List<(Str, Str, Str?)> = [
   ("POST", "/trams", "supervisor"),
   ("PUT", "/trams/T1/positions/front", "supervisor"),
   ("POST", "/trams/T1/releases", "supervisor"),
+  ("POST", "/releases/1/cancellation", "supervisor"),
   ("POST", "/parts/A/correction", "supervisor"),
   ("GET", "/reports/near-limit", "supervisor"),
   ("POST", "/parts", "mechanic"),
@@ -73,6 +74,9 @@ fn set_up_crew(name: Str) -> Customer {
   _ = depot.correct_swaps([depot.swapped(swap)], [SwapSent { ..swap, at: february(2, 12) }])
   _ = depot.correct_run(depot.logged(day_run(2, 900, tram)), day_run(2, 90, tram))
   _ = depot.release(tram)
+  _ = depot.cancel(depot.released_for(day_duty(3, 10), tram))
+  _ = depot.logged(day_run(3, 10, tram).settling([depot.released_for(day_duty(3, 10), tram)]))
+  _ = depot.released_for(day_duty(4, 10), tram)
   _ = depot.supervisor.get("/parts/{first}")
   for tail in ["", "/swaps", "/runs", "/releases"] {
     _ = depot.supervisor.get("/trams/{tram}{tail}")
@@ -84,6 +88,7 @@ fn set_up_crew(name: Str) -> Customer {
       ([depot.supervisor, depot.dispatcher], "select * from swap"),
       ([depot.supervisor, depot.dispatcher], "select * from fitting"),
       ([depot.supervisor, depot.mechanic], "select * from run"),
+      ([depot.supervisor, depot.mechanic], "select * from settlement"),
       ([depot.mechanic, depot.dispatcher], "select * from release"),
     ],
   }

@@ -1,35 +1,42 @@
-// Supervisors release trams for passenger service.
+// Supervisors release trams for passenger service, and cancel duties that won't be run.
 import json { Json }
 import sql { Row }
 import server/db { Page, Tx }
 import server/http { SignedIn }
 import server/owned
+import server/row_ids { Id }
 import server/verbs { Verbs }
-import ./access { Supervisor }
+import ./access { Releases, Supervisor }
 import ./duties { Duty }
 import ./fitness { Mount, Obstacles, WornPart }
 import ./inspection
 import ./mileage { RunKm }
-import ./terms { Label }
+import ./refusals
+import ./terms { Label, Reason }
 import ./trams { Tram }
 
 pub fn add_routes(edit router: http.Router<Text>) {
   // A repeat is checked afresh. Sending the first reply again could approve a tram whose part has
   // expired since.
   router.change("POST /trams/:number/releases", release, key: :ignored)
+  router.change("POST /releases/:id/cancellation", cancel)
   router.query("GET /trams/:number/releases", list_releases)
 }
 
 // `empty_positions` is none if the release was saved before those were kept.
 data Release is Json {
-  id: Int,
+  id: Id<Releases>,
   released_by: Int,
   released_at: Moment,
   empty_positions: List<Text>?,
   duty: Duty? = none,
+  cancelled_by: Int?,
+  cancelled_at: Moment?,
+  cancel_reason: Text?,
 }
 
 Release is Row { skip duty }
+Release is row_ids.Searchable
 
 // A row can't hold an optional record, so the duty's columns are read beside the rest.
 data ReleaseRow is Row { release: Release, starts_at: Moment?, ends_at: Moment?, km: RunKm? }
@@ -114,6 +121,8 @@ fn save(
     on conflict do nothing returning *
     """)
     else fail duties.overlap()
+  if duty is not none { duties.refresh(edit tx, [saved.release.id.value]) }
+
   saved.shown()
 }
 
@@ -142,6 +151,28 @@ fn refusal(tram: Tram, obstacles: Obstacles) -> Refusal {
 }
 
 fn name_of(part: WornPart) -> Text { "part {part.serial} at {part.position}" }
+
+data Cancellation is Json { reason: Reason }
+
+fn cancel(supervisor: Supervisor, edit tx: Tx, id: Int, cancellation: Cancellation) -> Release {
+  if tx.one<Int>("select id from {access.releases()} where id = {id}") is none {
+    fail refusals.unknown("unknown_release", `There's no release {id}.`, [("id", "{id}")])
+  }
+
+  cancelled = tx.execute_one<ReleaseRow>("""
+    update {access.releases_to_cancel(supervisor)}
+    set cancelled_by = {supervisor.id}, cancelled_at = {Clock.now()},
+      cancel_reason = {cancellation.reason}
+    where id = {id} and exists (select 1 from {access.outstanding()} where release_id = {id})
+    returning *
+    """)
+    else fail refusals.conflict("not_outstanding", `Release {id} has no outstanding duty.`, [
+      ("id", "{id}"),
+    ])
+
+  duties.refresh(edit tx, [id])
+  cancelled.shown()
+}
 
 fn list_releases(
   _: SignedIn<Text>,

@@ -85,6 +85,8 @@ fn correct_run(dispatcher: Dispatcher, edit tx: Tx, id: Int, correction: Correct
     ])
 
   voided = with_id(edit tx, id)
+  duties.refresh(edit tx, voided.settles)
+
   new = correction.replacement else return Corrected { voided, replacement: none }
   Corrected { voided, replacement: insert(dispatcher, edit tx, new) }
 }

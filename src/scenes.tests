@@ -148,6 +148,10 @@ pub fn Depot.released_for(self, duty: DutySent, tram: Str = "T1") -> Int {
   @release_for(duty, tram).int_at("id")
 }
 
+pub fn Depot.cancel(self, id: Int) -> Reply {
+  @supervisor.post("/releases/{id}/cancellation", `{"reason":"no driver"}`)
+}
+
 pub fn Depot.correct_run(self, id: Int, replacement: RunSent?) -> Reply {
   body = json.object().put("reason", "a slip").put("replacement", replacement).finish()
   @dispatcher.post("/runs/{id}/correction", body)
