@@ -4,7 +4,8 @@ import json { Json }
 import sql { Row }
 import server/db { Tx }
 import ./access { Dispatcher }
-import ./mileage { RunKm }
+import ./mileage { Run, RunKm }
+import ./pending { Plan }
 import ./refusals
 import ./trams { Tram }
 
@@ -67,4 +68,55 @@ pub fn refresh(edit tx: Tx, release_ids: [Int]) {
       where settlement.release_id = release.id)
     """)
   _ = tx.insert_all(table, found)
+}
+
+// A duty, and the tram that it's for.
+pub data Booking is Row { tram_id: Int, duty: Duty }
+
+// `booking` is the index of one whose hours the run overlaps.
+data Covering is Row { booking: Int, run: Run }
+
+// Returns a plan for each of these trams' outstanding duties.
+pub fn plans(edit tx: Tx, tram_ids: [Int]) -> List<Plan> {
+  bookings = outstanding_on(edit tx, tram_ids)
+  make_plans(bookings, runs_during(edit tx, bookings))
+}
+
+fn make_plans(bookings: [Booking], found: [Covering]) -> List<Plan> {
+  by_booking = found.group_by(each => each.booking)
+  List.filled_by(bookings.size, i => {
+    Booking { tram_id, duty } = bookings[i]
+    planned = Run { started_at: duty.starts_at, ended_at: duty.ends_at, km: duty.km }
+    runs = (by_booking.get(i) else []).map(each => each.run)
+    Plan { tram_id, duty: planned, gaps: pending.gaps(planned, runs) }
+  })
+}
+
+fn outstanding_on(edit tx: Tx, tram_ids: [Int]) -> List<Booking> {
+  tx.all<Booking>("""
+    select outstanding.tram_id, release.starts_at, release.ends_at, release.km
+    from {access.outstanding()} join {access.releases()} on release.id = outstanding.release_id
+    where outstanding.tram_id = any({tram_ids})
+      and release.starts_at is not null and release.ends_at is not null and release.km is not null
+    """)
+}
+
+// The limit on a run's length keeps this from reading all of a tram's earlier runs.
+fn runs_during(edit tx: Tx, bookings: [Booking]) -> List<Covering> {
+  if bookings.is_empty() { return [] }
+
+  tx.all<Covering>("""
+    select duty.number - 1 as booking, run.started_at, run.ended_at, run.km
+    from unnest(
+        {bookings.map(each => each.tram_id)}::bigint[],
+        {bookings.map(each => each.duty.starts_at)}::timestamptz[],
+        {bookings.map(each => each.duty.ends_at)}::timestamptz[])
+        with ordinality duty (tram_id, starts_at, ends_at, number)
+      cross join lateral (
+        select * from {access.runs()}
+        where run.tram_id = duty.tram_id and run.ended_at > duty.starts_at
+          and run.started_at > duty.starts_at - {mileage.longest_run}::interval
+          and run.started_at < duty.ends_at
+        order by run.started_at) run
+    """)
 }

@@ -76,7 +76,7 @@ pub fn mounts(edit tx: Tx, tram: Tram) -> List<Mount> {
   inspect(edit tx, [tram])[0].mounts
 }
 
-// It sends the same four queries, however many trams there are.
+// It sends six queries at most, however many trams there are.
 pub fn inspect(edit tx: Tx, fleet: [Tram]) -> List<Inspected> {
   claim if succeeds { result.map(found => found.tram) == fleet }
 
@@ -149,7 +149,7 @@ fn assemble(fleet: [Tram], placed: [Placed], fitted: [Fitted], stints: [Stint]) 
 }
 
 fn fitted_part(part: Part, stints: [Stint]) -> FittedPart {
-  Wear { total_km, unconfirmed_km, open_swaps } = totals.wear(part, stints)
+  Wear { total_km, unconfirmed_km, open_swaps, .. } = totals.wear(part, stints)
   FittedPart { serial: part.serial, limit_km: part.limit_km, total_km, unconfirmed_km, open_swaps }
 }
 

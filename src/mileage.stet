@@ -4,7 +4,7 @@ import ./terms { Km }
 import ./timeline { Fitting, Period, Swap }
 
 // A day has 25 hours when the clocks go back.
-const longest_run = 25h
+pub const longest_run = 25h
 
 pub type RunKm = Km where 0 <= it <= 5_000, "must be 0 to 5000"
 

@@ -128,6 +128,10 @@ pub fn Depot.unconfirmed(self, serial: Str) -> Km {
   json.decode<Km>(@supervisor.get("/parts/{serial}").json_at("unconfirmed_km"))
 }
 
+pub fn Depot.pending(self, serial: Str) -> Km {
+  json.decode<Km>(@supervisor.get("/parts/{serial}").json_at("pending_km"))
+}
+
 pub fn Depot.release(self, tram: Str = "T1") -> Reply {
   @supervisor.post("/trams/{tram}/releases", "")
 }

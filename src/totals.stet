@@ -6,9 +6,11 @@ import server/db { Tx }
 import server/http { SignedIn }
 import server/verbs { Verbs }
 import ./access
+import ./duties
 import ./fitness { OpenSwap }
 import ./mileage { Run, RunKm }
 import ./parts { Part, PastCorrection }
+import ./pending { Plan }
 import ./readings { Reading, Readings }
 import ./terms { Kind, Km }
 import ./timeline { Period }
@@ -28,8 +30,9 @@ pub data Stay is Row {
   period: Period,
 }
 
-// A stay, and the distance that its tram ran meanwhile.
-pub data Stint { stay: Stay, km: Km }
+// A stay, the distance that its tram ran meanwhile, and its share of that tram's outstanding
+// duties.
+pub data Stint { stay: Stay, km: Km, pending_km: Km }
 
 // Whether the stints are the stays that were read, each with its share of every run of its tram's.
 spec fn count_every_run(stints: [Stint], stays: [Stay], taken: Readings) -> Bool {
@@ -42,6 +45,12 @@ spec fn count_every_run(stints: [Stint], stays: [Stay], taken: Readings) -> Bool
   }
 }
 
+spec fn count_every_plan(stints: [Stint], plans: [Plan]) -> Bool {
+  every stint in stints {
+    stint.pending_km.units == pending.meters(plans, stint.stay.tram_id, stint.stay.period)
+  }
+}
+
 // Returns every stay of these parts, in the order that they ended. Ask for many parts at once,
 // since those that have been on the same tram share the work.
 pub fn stints(edit tx: Tx, part_ids: [Int]) -> List<Stint> {
@@ -51,20 +60,39 @@ pub fn stints(edit tx: Tx, part_ids: [Int]) -> List<Stint> {
       and count_every_run(result, stays, taken)
   }
 
-  claim if fails { read_stays failed or take_readings failed }
+  claim if succeeds {
+    last duties.plans(tram_ids: asked) returned plans
+      and (every stint in result { asked.has(stint.stay.tram_id) })
+      and count_every_plan(result, plans)
+  }
+
+  claim if fails {
+    read_stays failed or take_readings failed or duties.plans failed
+  }
 
   stays = read_stays(edit tx, part_ids)
-  measure(stays, take_readings(edit tx, part_ids))
+  taken = take_readings(edit tx, part_ids)
+  tram_ids = Set.of(stays.map(stay => stay.tram_id)).keys()
+  measure(stays, taken, duties.plans(edit tx, tram_ids))
 }
 
-fn measure(stays: [Stay], taken: Readings) -> List<Stint> {
+fn measure(stays: [Stay], taken: Readings, plans: [Plan]) -> List<Stint> {
   claim count_every_run(result, stays, taken)
+  claim count_every_plan(result, plans)
 
-  stays.map(stay => Stint { stay, km: readings.km_during(taken, stay.tram_id, stay.period) })
+  by_tram = plans.group_by(plan => plan.tram_id)
+  stays.map(stay => Stint {
+    stay,
+    km: readings.km_during(taken, stay.tram_id, stay.period),
+    pending_km: pending.km_during(by_tram.get(stay.tram_id) else [], stay.period),
+  })
 }
+
+// The earliest time that Postgres can hold.
+const before_any_record = Moment.from_seconds(-210_866_803_200)
 
 // Only a swap that's marked as out of order can be open, by the rule swap_follows_on. If it's its
-// position's first, the stay begins before the swap, and no later than the tram's first run.
+// position's first, the stay covers all of the tram's earlier runs and duties.
 fn stays_of(part_ids: [Int]) -> sql.Rows<Stay> {
   """
     select stay.*, position.tram_id, tram.number as tram, position.name as position
@@ -73,11 +101,8 @@ fn stays_of(part_ids: [Int]) -> sql.Rows<Stay> {
       from {access.fittings()}
       union all
       select swap.id, false, swap.off_part_id, swap.position_id,
-        coalesce(previous.happened_at, least(swap.happened_at - interval '1 second',
-          (select min(run.started_at) from {access.runs()} where run.tram_id = position.tram_id))),
-        swap.happened_at
+        coalesce(previous.happened_at, {before_any_record}), swap.happened_at
       from {access.swaps()}
-        join {access.positions()} on position.id = swap.position_id
         left join lateral (
           select earlier.happened_at, earlier.on_part_id from {access.swaps()} earlier
           where earlier.position_id = swap.position_id and earlier.happened_at < swap.happened_at
@@ -156,24 +181,32 @@ pub spec fn unconfirmed_meters(part: Part, stints: [Stint]) -> Int {
   meters_of(part, stints, false)
 }
 
+// Its share of the outstanding duties, in both kinds of stay.
+pub spec fn pending_meters(part: Part, stints: [Stint]) -> Int {
+  stints.sum(stint => if stint.stay.part_id == part.id.value { stint.pending_km.units } else { 0 })
+}
+
 pub proof fn only_its_own_stints_count(part: Part, stints: [Stint]) {
   spec own = stints.filter(stint => stint.stay.part_id == part.id.value)
   claim total_meters(part, own) == total_meters(part, stints)
   claim unconfirmed_meters(part, own) == unconfirmed_meters(part, stints)
+  claim pending_meters(part, own) == pending_meters(part, stints)
 }
 
-pub data Wear { total_km: Km, unconfirmed_km: Km, open_swaps: List<OpenSwap> }
+pub data Wear { total_km: Km, unconfirmed_km: Km, pending_km: Km, open_swaps: List<OpenSwap> }
 
 // `stints` may have other parts' too.
 pub fn wear(part: Part, stints: [Stint]) -> Wear {
   claim result.total_km.units == total_meters(part, stints)
   claim result.unconfirmed_km.units == unconfirmed_meters(part, stints)
+  claim result.pending_km.units == pending_meters(part, stints)
 
   own = stints.filter(stint => stint.stay.part_id == part.id.value)
   unconfirmed = own.filter(stint => not stint.stay.is_confirmed)
   Wear {
     total_km: part.prior_km + own.filter(stint => stint.stay.is_confirmed).sum(stint => stint.km),
     unconfirmed_km: unconfirmed.sum(stint => stint.km),
+    pending_km: own.sum(stint => stint.pending_km),
     open_swaps: unconfirmed.map(stint => OpenSwap {
       id: stint.stay.swap_id,
       tram: stint.stay.tram,
@@ -198,6 +231,7 @@ data PartShown is Json {
   prior_km: Km,
   total_km: Km,
   unconfirmed_km: Km,
+  pending_km: Km,
   fittings: List<StintShown>,
   open_swaps: List<OpenSwap>,
   corrections: List<PastCorrection>,
@@ -211,13 +245,14 @@ fn show_part(_: SignedIn<Text>, edit tx: Tx, serial: http.WithSlashes) -> PartSh
       and asked == [part.id.value]
       and result.total_km.units == total_meters(part, history)
       and result.unconfirmed_km.units == unconfirmed_meters(part, history)
+      and result.pending_km.units == pending_meters(part, history)
       and result.fittings.map(shown => shown.km)
         == history.filter(stint => stint.stay.is_confirmed).map(stint => stint.km)
   }
 
   part = parts.find(edit tx, serial.text)
   history = stints(edit tx, [part.id.value])
-  Wear { total_km, unconfirmed_km, open_swaps } = wear(part, history)
+  Wear { total_km, unconfirmed_km, pending_km, open_swaps } = wear(part, history)
   PartShown {
     serial: part.serial,
     kind: part.kind,
@@ -225,6 +260,7 @@ fn show_part(_: SignedIn<Text>, edit tx: Tx, serial: http.WithSlashes) -> PartSh
     prior_km: part.prior_km,
     total_km,
     unconfirmed_km,
+    pending_km,
     fittings: history.filter(stint => stint.stay.is_confirmed).map(stint => StintShown {
       tram: stint.stay.tram,
       position: stint.stay.position,
