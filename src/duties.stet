@@ -76,9 +76,12 @@ pub data Booking is Row { tram_id: Int, duty: Duty }
 // `booking` is the index of one whose hours the run overlaps.
 data Covering is Row { booking: Int, run: Run }
 
-// Returns a plan for each of these trams' outstanding duties.
-pub fn plans(edit tx: Tx, tram_ids: [Int]) -> List<Plan> {
-  bookings = outstanding_on(edit tx, tram_ids)
+// Returns a plan for each of these trams' outstanding duties, and for `proposed`, which is a duty
+// that isn't saved yet.
+pub fn plans(edit tx: Tx, tram_ids: [Int], proposed: Booking?) -> List<Plan> {
+  var bookings = outstanding_on(edit tx, tram_ids)
+  if proposed is some(booking) { bookings.push(booking) }
+
   make_plans(bookings, runs_during(edit tx, bookings))
 }
 

@@ -6,14 +6,15 @@ import ./terms { Kind, Km }
 pub data OpenSwap is Json { id: Int, tram: Text, position: Text, at: Moment }
 
 // `unconfirmed_km` is the most that the part may have run before its open swaps, on top of its
-// total.
+// total. `pending_km` is its share of the duties that are still to be logged.
 pub data FittedPart {
   serial: Text,
   limit_km: Km,
   total_km: Km,
   unconfirmed_km: Km,
+  pending_km: Km,
   open_swaps: List<OpenSwap> = [],
-} where unconfirmed_km >= 0
+} where unconfirmed_km >= 0 and pending_km >= 0
 
 pub FittedPart is Json { skip open_swaps }
 
@@ -27,28 +28,33 @@ pub data WornPart is Json {
   limit_km: Km,
   total_km: Km,
   unconfirmed_km: Km,
+  pending_km: Km,
   remaining_km: Km,
   open_swaps: List<OpenSwap>? = none,  // Only the parts in `Obstacles.unconfirmed` show these.
 }
 
-// What the part has left if it really ran all of its unconfirmed distance.
-pub fn WornPart.assured_km(self) -> Km { @remaining_km - @unconfirmed_km }
+// What the part has left if it really ran all of its unconfirmed distance, and runs its duties.
+pub fn WornPart.assured_km(self) -> Km { @remaining_km - @unconfirmed_km - @pending_km }
 
 pub data Obstacles is Json {
   expired: List<WornPart>,
   unconfirmed: List<WornPart>,
+  insufficient: List<WornPart>,
   empty_positions: List<Text>,
 }
 
 pub fn Obstacles.is_empty(self) -> Bool {
-  @expired.is_empty() and @unconfirmed.is_empty() and @empty_positions.is_empty()
+  @expired.is_empty()
+    and @unconfirmed.is_empty()
+    and @insufficient.is_empty()
+    and @empty_positions.is_empty()
 }
 
 // Every part has life left even at the worst, and no position that needs a part is without one.
 pub spec fn is_fit(mounts: [Mount]) -> Bool {
   every mount in mounts {
     if mount.part is some(part) {
-      part.total_km + part.unconfirmed_km < part.limit_km
+      part.total_km + part.unconfirmed_km + part.pending_km < part.limit_km
     } else {
       not mount.is_required
     }
@@ -62,6 +68,7 @@ pub spec fn describes(worn: WornPart, mount: Mount) -> Bool {
     and worn.limit_km == part.limit_km
     and worn.total_km == part.total_km
     and worn.unconfirmed_km == part.unconfirmed_km
+    and worn.pending_km == part.pending_km
     and worn.remaining_km == part.limit_km - part.total_km
 }
 
@@ -72,6 +79,7 @@ fn FittedPart.worn_at(self, position: Str) -> WornPart {
     limit_km: @limit_km,
     total_km: @total_km,
     unconfirmed_km: @unconfirmed_km,
+    pending_km: @pending_km,
     remaining_km: @limit_km - @total_km,
   }
 }
@@ -81,13 +89,13 @@ fn FittedPart.worn_at(self, position: Str) -> WornPart {
 pub fn worn_parts(mounts: [Mount], within_km: Km) -> List<WornPart> {
   claim every mount in mounts {
     if mount.part is some(part)
-        and part.total_km + part.unconfirmed_km + within_km >= part.limit_km {
+        and part.total_km + part.unconfirmed_km + part.pending_km + within_km >= part.limit_km {
       any worn in result { describes(worn, mount) }
     }
   }
 
   claim every worn in result {
-    worn.remaining_km - worn.unconfirmed_km <= within_km
+    worn.remaining_km - worn.unconfirmed_km - worn.pending_km <= within_km
       and any mount in mounts { describes(worn, mount) }
   }
 
@@ -102,7 +110,8 @@ pub fn worn_parts(mounts: [Mount], within_km: Km) -> List<WornPart> {
 }
 
 // Each part that has used up its life is named as expired, and no other. Each other part that may
-// have is named as unconfirmed. So is each position that needs a part and has none, as empty.
+// have is named as unconfirmed, and each other that its duties would use up, as insufficient. So is
+// each position that needs a part and has none, as empty.
 pub spec fn are_named(obstacles: Obstacles, mounts: [Mount]) -> Bool {
   names_expired = every mount in mounts {
     if mount.part is some(part) and part.total_km >= part.limit_km {
@@ -129,6 +138,18 @@ pub spec fn are_named(obstacles: Obstacles, mounts: [Mount]) -> Bool {
     }
   }
 
+  names_insufficient = every mount in mounts {
+    if mount.part is some(part) and falls_short(part) {
+      any worn in obstacles.insufficient { describes(worn, mount) }
+    }
+  }
+
+  names_only_insufficient = every worn in obstacles.insufficient {
+    any mount in mounts {
+      describes(worn, mount) and mount.part is some(part) and falls_short(part)
+    }
+  }
+
   names_empty = every mount in mounts {
     if mount.is_required and mount.part is none { obstacles.empty_positions.has(mount.position) }
   }
@@ -143,6 +164,8 @@ pub spec fn are_named(obstacles: Obstacles, mounts: [Mount]) -> Bool {
     and names_only_expired
     and names_unconfirmed
     and names_only_unconfirmed
+    and names_insufficient
+    and names_only_insufficient
     and names_empty
     and names_only_empty
 }
@@ -151,21 +174,34 @@ spec fn is_in_doubt(part: FittedPart) -> Bool {
   part.total_km < part.limit_km <= part.total_km + part.unconfirmed_km
 }
 
+spec fn falls_short(part: FittedPart) -> Bool {
+  part.total_km + part.unconfirmed_km
+    < part.limit_km
+    <= part.total_km + part.unconfirmed_km + part.pending_km
+}
+
 pub fn obstacles(mounts: [Mount]) -> Obstacles {
   claim result.is_empty() == is_fit(mounts)
   claim are_named(result, mounts)
 
-  var expired = List<WornPart>(), unconfirmed = List<WornPart>()
+  var expired = List<WornPart>(), unconfirmed = List<WornPart>(), insufficient = List<WornPart>()
   for mount in mounts {
     part = mount.part else continue
     worn = part.worn_at(mount.position)
     if worn.remaining_km <= 0 {
       expired.push(worn)
-    } else if worn.assured_km() <= 0 {
+    } else if worn.remaining_km <= worn.unconfirmed_km {
       unconfirmed.push(WornPart { ..worn, open_swaps: part.open_swaps })
+    } else if worn.assured_km() <= 0 {
+      insufficient.push(worn)
     }
   }
 
   empty = mounts.filter(mount => mount.is_required and mount.part is none)
-  Obstacles { expired, unconfirmed, empty_positions: empty.map(mount => mount.position) }
+  Obstacles {
+    expired,
+    unconfirmed,
+    insufficient,
+    empty_positions: empty.map(mount => mount.position),
+  }
 }

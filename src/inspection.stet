@@ -5,6 +5,7 @@ import server/db { Tx }
 import server/http { SignedIn }
 import server/verbs { Verbs }
 import ./access
+import ./duties { Booking, Duty }
 import ./fitness { FittedPart, Mount, Obstacles }
 import ./parts { Part }
 import ./terms { Label }
@@ -28,6 +29,7 @@ spec fn shows(mount: Mount, position: Position, fitted: [Fitted], stints: [Stint
           and part.limit_km == each.part.limit_km
           and part.total_km.units == totals.total_meters(each.part, stints)
           and part.unconfirmed_km.units == totals.unconfirmed_meters(each.part, stints)
+          and part.pending_km.units == totals.pending_meters(each.part, stints)
       }
     } else {
       every each in fitted { each.position_id != position.id.value }
@@ -59,13 +61,18 @@ spec fn shows_each_position(
 
 spec fn has_life_left(part: Part, stints: [Stint]) -> Bool {
   total = totals.total_meters(part, stints)
+  at_worst = total + totals.unconfirmed_meters(part, stints)
   total < part.limit_km.units
-    and total + totals.unconfirmed_meters(part, stints) < part.limit_km.units
+    and at_worst < part.limit_km.units
+    and at_worst + totals.pending_meters(part, stints) < part.limit_km.units
 }
 
-pub fn mounts(edit tx: Tx, tram: Tram) -> List<Mount> {
+// The tram is inspected as if it had already been released for `duty`.
+pub fn mounts(edit tx: Tx, tram: Tram, duty: Duty?) -> List<Mount> {
   claim if succeeds {
-    last inspect returned found
+    last inspect(proposed: proposed) returned found
+      and proposed?.duty == duty
+      and (if proposed is some(booking) { booking.tram_id == tram.id.value })
       and found.size == 1
       and found[0].tram == tram
       and found[0].mounts == result
@@ -73,22 +80,24 @@ pub fn mounts(edit tx: Tx, tram: Tram) -> List<Mount> {
 
   claim if fails { inspect failed }
 
-  inspect(edit tx, [tram])[0].mounts
+  proposed = duty.map(wanted => Booking { tram_id: tram.id.value, duty: wanted })
+  inspect(edit tx, [tram], proposed)[0].mounts
 }
 
 // It sends six queries at most, however many trams there are.
-pub fn inspect(edit tx: Tx, fleet: [Tram]) -> List<Inspected> {
+pub fn inspect(edit tx: Tx, fleet: [Tram], proposed: Booking?) -> List<Inspected> {
   claim if succeeds { result.map(found => found.tram) == fleet }
 
   claim if succeeds {
     last positions_of(fleet: fleet) returned placed
       and last parts_in(placed: placed) returned fitted
-      and last totals.stints(part_ids: asked) returned stints
+      and last totals.stints(part_ids: asked, proposed: proposed) returned stints
       and (every each in fitted { asked.has(each.part.id.value) })
       and every found in result { shows_each_position(found, placed, fitted, stints) }
   }
 
-  // No part that has used up its life, or may have, can be on a tram that looks fit.
+  // No part that has used up its life, may have or would on its duties, is on a tram that looks
+  // fit.
   claim if succeeds {
     last positions_of returned placed
       and last parts_in returned fitted
@@ -108,7 +117,7 @@ pub fn inspect(edit tx: Tx, fleet: [Tram]) -> List<Inspected> {
 
   placed = positions_of(edit tx, fleet)
   fitted = parts_in(edit tx, placed)
-  stints = totals.stints(edit tx, fitted.map(each => each.part.id.value))
+  stints = totals.stints(edit tx, fitted.map(each => each.part.id.value), proposed)
   assemble(fleet, placed, fitted, stints)
 }
 
@@ -149,8 +158,15 @@ fn assemble(fleet: [Tram], placed: [Placed], fitted: [Fitted], stints: [Stint]) 
 }
 
 fn fitted_part(part: Part, stints: [Stint]) -> FittedPart {
-  Wear { total_km, unconfirmed_km, open_swaps, .. } = totals.wear(part, stints)
-  FittedPart { serial: part.serial, limit_km: part.limit_km, total_km, unconfirmed_km, open_swaps }
+  Wear { total_km, unconfirmed_km, pending_km, open_swaps } = totals.wear(part, stints)
+  FittedPart {
+    serial: part.serial,
+    limit_km: part.limit_km,
+    total_km,
+    unconfirmed_km,
+    pending_km,
+    open_swaps,
+  }
 }
 
 fn positions_of(edit tx: Tx, fleet: [Tram]) -> List<Placed> {
@@ -175,17 +191,17 @@ data TramShown is Json {
 }
 
 fn show_tram(_: SignedIn<Text>, edit tx: Tx, number: Label) -> TramShown {
-  // It says that the tram can be released exactly when a release would be granted.
+  // It says that the tram can be released exactly when a release with no duty would be granted.
   claim if succeeds {
     last trams.find(number: number) returned tram
-      and last mounts(tram: tram) returned positions
+      and last mounts(tram: tram, duty: none) returned positions
       and result.positions == positions
       and result.can_be_released == fitness.is_fit(positions)
       and fitness.are_named(result.obstacles, positions)
   }
 
   tram = trams.find(edit tx, number)
-  positions = mounts(edit tx, tram)
+  positions = mounts(edit tx, tram, none)
   obstacles = fitness.obstacles(positions)
   TramShown { number: tram.number, can_be_released: obstacles.is_empty(), obstacles, positions }
 }

@@ -22,12 +22,13 @@ import ./parts
 import ./refusals
 import ./trams
 
-// On any route, a release is only saved for a tram that the same transaction has found fit.
+// On any route, a release is only saved for a tram that the same transaction has found fit, with
+// the duty that's saved.
 claim never uses access.releases_to_record except [releases.save]
 claim never uses access.releases_to_cancel except [releases.cancel]
 
-claim before releases.save(_, _, released, _, _) inside db.change {
-  last inspection.mounts(tram: released) returned mounts and fitness.is_fit(mounts)
+claim before releases.save(_, _, released, duty, _) inside db.change {
+  last inspection.mounts(tram: released, duty: duty) returned mounts and fitness.is_fit(mounts)
 }
 
 // It keeps the name of each position that was empty in that inspection.

@@ -160,6 +160,7 @@ data Worn is Json {
   limit_km: Km,
   total_km: Km,
   unconfirmed_km: Km,
+  pending_km: Km = 0,
   remaining_km: Km,
   open_swaps: List<OpenSwap>? = none,
 }
@@ -186,6 +187,7 @@ fn Model.worn(self, tram: Str, margin: Int) -> List<Worn> {
 data Obstacles is Json {
   expired: List<Worn> = [],
   unconfirmed: List<Worn> = [],
+  insufficient: List<Worn> = [],
   empty_positions: List<Text> = [],
 }
 

@@ -76,7 +76,7 @@ test "a part that may have used up its life before an open swap blocks a release
     expect refused.text_at("error")
       == "Tram T2 can't be released: part W at front may have used up its life."
     worn = `"position":"front","serial":"W","limit_km":1000.000,"total_km":300.000,`
-      + `"unconfirmed_km":700.000,"remaining_km":700.000`
+      + `"unconfirmed_km":700.000,"pending_km":0.000,"remaining_km":700.000`
     open = `"open_swaps":[{"id":2,"tram":"T1","position":"front","at":"2026-05-05T14:00:00.000Z"}]`
     expect refused.json_at("obstacles.expired") == "[]"
     expect refused.json_at("obstacles.unconfirmed") == "[\{{worn},{open}}]"

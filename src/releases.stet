@@ -66,16 +66,16 @@ fn release(
   body: http.Body,
   new: http.Later<NewRelease>,
 ) -> http.Response {
-  // A release is only saved for a tram that has just been inspected and found fit.
-  claim before save(_, _, released, _, _) {
-    last inspection.mounts(tram: released) returned mounts and fitness.is_fit(mounts)
+  // A release is only saved for a tram that has just been inspected and found fit for it.
+  claim before save(_, _, released, duty, _) {
+    last inspection.mounts(tram: released, duty: duty) returned mounts and fitness.is_fit(mounts)
   }
 
   // The tram that was asked for is released if it's fit. If not, the reply says what's in the way.
   claim if succeeds {
     last duty_in returned duty
       and last trams.find(number: number) returned tram
-      and last inspection.mounts(tram: tram) returned mounts
+      and last inspection.mounts(tram: tram, duty: duty) returned mounts
       and if fitness.is_fit(mounts) {
         result.status == 201 and save(tram: tram, duty: duty) returned _
       } else {
@@ -98,7 +98,7 @@ fn release(
   tram = trams.find(edit tx, number)
   if duty is some(wanted) { duties.check_is_free(edit tx, tram, wanted) }
 
-  mounts = inspection.mounts(edit tx, tram)
+  mounts = inspection.mounts(edit tx, tram, duty)
   obstacles = fitness.obstacles(mounts)
   if not obstacles.is_empty() { return http.json(409, json.encode(refusal(tram, obstacles))) }
 
@@ -132,17 +132,20 @@ data Refusal is Json { error: Text, code: Text, obstacles: Obstacles }
 spec fn explains(sent: Refusal, mounts: [Mount]) -> Bool {
   fitness.are_named(sent.obstacles, mounts)
     and (every part in sent.obstacles.expired { sent.error.contains(part.serial) })
-    and every part in sent.obstacles.unconfirmed { sent.error.contains(part.serial) }
+    and (every part in sent.obstacles.unconfirmed { sent.error.contains(part.serial) })
+    and every part in sent.obstacles.insufficient { sent.error.contains(part.serial) }
 }
 
 fn refusal(tram: Tram, obstacles: Obstacles) -> Refusal {
   claim every part in obstacles.expired { result.error.contains(part.serial) }
   claim every part in obstacles.unconfirmed { result.error.contains(part.serial) }
+  claim every part in obstacles.insufficient { result.error.contains(part.serial) }
 
   expired = obstacles.expired.map(part => "{name_of(part)} has used up its life")
   unconfirmed = obstacles.unconfirmed.map(part => "{name_of(part)} may have used up its life")
+  insufficient = obstacles.insufficient.map(part => "{name_of(part)} would use up its life")
   empty = obstacles.empty_positions.map(position => "{position} is empty")
-  reasons = expired + unconfirmed + empty
+  reasons = expired + unconfirmed + insufficient + empty
   Refusal {
     error: "Tram {tram.number} can't be released: {reasons.join(", ")}.",
     code: "not_fit",

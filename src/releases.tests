@@ -2,7 +2,7 @@ import tasks
 import server/db
 import server/scenarios
 import server/test_db
-import ./scenes { SwapSent, day_run, february, is_refused, new_depot, with_server }
+import ./scenes { SwapSent, day_duty, day_run, february, is_refused, new_depot, with_server }
 
 with scenarios
 
@@ -22,10 +22,40 @@ test "a tram is released until a part has run its last meter, and the refusal na
         + "part B at rear has used up its life."
     expect refused.json_at("obstacles.expired.0")
       == `{"position":"front","serial":"A","limit_km":1000.000,"total_km":1000.000,`
-        + `"unconfirmed_km":0.000,"remaining_km":0.000}`
+        + `"unconfirmed_km":0.000,"pending_km":0.000,"remaining_km":0.000}`
 
     listed = depot.dispatcher.get("/trams/T1/releases")
     expect listed.int_at("items.size") == 1 and listed.int_at("items.0.released_by") == 4
+  })
+}
+
+test "a tram isn't released for a duty that would take a part to its last meter" {
+  with_server(() => {
+    depot = new_depot()
+    _ = depot.swapped(SwapSent { on: "A", at: february(1) })
+    _ = depot.logged(day_run(1, 500))
+    _ = depot.released_for(day_duty(2, 400))
+
+    refused = depot.release_for(day_duty(3, 100))
+    expect is_refused(refused, 409, "not_fit")
+    expect refused.text_at("error")
+      == "Tram T1 can't be released: part A at front would use up its life."
+    expect refused.json_at("obstacles")
+      == `{"expired":[],"unconfirmed":[],"insufficient":[{"position":"front","serial":"A",`
+        + `"limit_km":1000.000,"total_km":500.000,"unconfirmed_km":0.000,"pending_km":500.000,`
+        + `"remaining_km":500.000}],"empty_positions":[]}`
+    expect depot.pending("A") == 400 and depot.release_for(day_duty(3, 99.999)).status() == 201
+  })
+}
+
+test "a new duty is only pending for the hours that have the part and no run" {
+  with_server(() => {
+    depot = new_depot()
+    _ = depot.swapped(SwapSent { on: "A", at: february(2, 10) })
+    _ = depot.logged(scenes.RunSent { ..day_run(2, 0), started_at: february(2, 14) })
+    expect depot.release_for(day_duty(2, 4_000)).json_at("obstacles.insufficient.0.pending_km")
+      == "1000.000"
+    expect depot.release_for(day_duty(2, 3_999)).status() == 201
   })
 }
 

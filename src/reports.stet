@@ -27,21 +27,21 @@ data NearLimit is Json { trams: List<WornTram> }
 fn near_limit(_: Supervisor, edit tx: Tx, margin: Margin) -> NearLimit {
   claim if succeeds {
     last all_trams returned all
-      and last inspection.inspect(fleet: all) returned fleet
+      and last inspection.inspect(fleet: all, proposed: none) returned fleet
       and fleet.map(each => each.tram) == all
       and lists_each_worn_part(result.trams, fleet, margin.within_km)
       and lists_nothing_else(result.trams, fleet, margin.within_km)
   }
 
   fleet = all_trams(edit tx)
-  NearLimit { trams: worn_trams(inspection.inspect(edit tx, fleet), margin.within_km) }
+  NearLimit { trams: worn_trams(inspection.inspect(edit tx, fleet, none), margin.within_km) }
 }
 
 spec fn lists_each_worn_part(listed: [WornTram], fleet: [Inspected], within_km: Km) -> Bool {
   every each in fleet {
     every mount in each.mounts {
       if mount.part is some(part)
-          and part.total_km + part.unconfirmed_km + within_km >= part.limit_km {
+          and part.total_km + part.unconfirmed_km + part.pending_km + within_km >= part.limit_km {
         any worn in listed {
           worn.tram == each.tram.number
             and any shown in worn.parts { fitness.describes(shown, mount) }
@@ -55,7 +55,7 @@ spec fn lists_nothing_else(listed: [WornTram], fleet: [Inspected], within_km: Km
   every worn in listed {
     worn.parts.size > 0 and any each in fleet {
       worn.tram == each.tram.number and every shown in worn.parts {
-        shown.remaining_km - shown.unconfirmed_km <= within_km
+        shown.remaining_km - shown.unconfirmed_km - shown.pending_km <= within_km
           and any mount in each.mounts { fitness.describes(shown, mount) }
       }
     }

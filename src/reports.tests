@@ -1,6 +1,6 @@
 import json
 import server/scenarios
-import ./scenes { Depot, SwapSent, add_motor, day_run, february, new_depot, with_server }
+import ./scenes { Depot, SwapSent, add_motor, day_duty, day_run, february, new_depot, with_server }
 
 with scenarios
 
@@ -56,6 +56,19 @@ test "the report picks and orders parts by what's left after their unconfirmed d
 
     expect listed(depot, "") == ["T2 A 1000.000", "T2 C 800.000", "T1 B 500.000"]
     expect listed(depot, "?within_km=300") == ["T2 A 1000.000"]
+    expect listed(depot, "?within_km=299.999").is_empty()
+  })
+}
+
+test "the report picks and orders parts by what's left after their pending distance" {
+  with_server(() => {
+    depot = new_depot()
+    _ = depot.swapped(SwapSent { on: "A", at: february(1) })
+    _ = depot.swapped(SwapSent { tram: "T2", on: "B", at: february(1) })
+    _ = (depot.logged(day_run(1, 500)), depot.released_for(day_duty(2, 700), "T2"))
+
+    expect listed(depot, "") == ["T2 B 1000.000", "T1 A 500.000"]
+    expect listed(depot, "?within_km=300") == ["T2 B 1000.000"]
     expect listed(depot, "?within_km=299.999").is_empty()
   })
 }

@@ -6,7 +6,7 @@ import server/db { Tx }
 import server/http { SignedIn }
 import server/verbs { Verbs }
 import ./access
-import ./duties
+import ./duties { Booking }
 import ./fitness { OpenSwap }
 import ./mileage { Run, RunKm }
 import ./parts { Part, PastCorrection }
@@ -52,8 +52,8 @@ spec fn count_every_plan(stints: [Stint], plans: [Plan]) -> Bool {
 }
 
 // Returns every stay of these parts, in the order that they ended. Ask for many parts at once,
-// since those that have been on the same tram share the work.
-pub fn stints(edit tx: Tx, part_ids: [Int]) -> List<Stint> {
+// since those that have been on the same tram share the work. `proposed` counts as outstanding.
+pub fn stints(edit tx: Tx, part_ids: [Int], proposed: Booking?) -> List<Stint> {
   claim if succeeds {
     last read_stays(part_ids: part_ids) returned stays
       and last take_readings(part_ids: part_ids) returned taken
@@ -61,7 +61,7 @@ pub fn stints(edit tx: Tx, part_ids: [Int]) -> List<Stint> {
   }
 
   claim if succeeds {
-    last duties.plans(tram_ids: asked) returned plans
+    last duties.plans(tram_ids: asked, proposed: proposed) returned plans
       and (every stint in result { asked.has(stint.stay.tram_id) })
       and count_every_plan(result, plans)
   }
@@ -73,7 +73,7 @@ pub fn stints(edit tx: Tx, part_ids: [Int]) -> List<Stint> {
   stays = read_stays(edit tx, part_ids)
   taken = take_readings(edit tx, part_ids)
   tram_ids = Set.of(stays.map(stay => stay.tram_id)).keys()
-  measure(stays, taken, duties.plans(edit tx, tram_ids))
+  measure(stays, taken, duties.plans(edit tx, tram_ids, proposed))
 }
 
 fn measure(stays: [Stay], taken: Readings, plans: [Plan]) -> List<Stint> {
@@ -241,7 +241,7 @@ fn show_part(_: SignedIn<Text>, edit tx: Tx, serial: http.WithSlashes) -> PartSh
   // The total is this part's, and it's made up of the fittings that are shown.
   claim if succeeds {
     last parts.find(serial: serial.text) returned part
-      and last stints(part_ids: asked) returned history
+      and last stints(part_ids: asked, proposed: none) returned history
       and asked == [part.id.value]
       and result.total_km.units == total_meters(part, history)
       and result.unconfirmed_km.units == unconfirmed_meters(part, history)
@@ -251,7 +251,7 @@ fn show_part(_: SignedIn<Text>, edit tx: Tx, serial: http.WithSlashes) -> PartSh
   }
 
   part = parts.find(edit tx, serial.text)
-  history = stints(edit tx, [part.id.value])
+  history = stints(edit tx, [part.id.value], none)
   Wear { total_km, unconfirmed_km, pending_km, open_swaps } = wear(part, history)
   PartShown {
     serial: part.serial,
