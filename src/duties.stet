@@ -95,13 +95,18 @@ fn make_plans(bookings: [Booking], found: [Covering]) -> List<Plan> {
   })
 }
 
-fn outstanding_on(edit tx: Tx, tram_ids: [Int]) -> List<Booking> {
-  tx.all<Booking>("""
-    select outstanding.tram_id, release.starts_at, release.ends_at, release.km
+pub data OutstandingDuty is Row { release_id: Int, booking: Booking }
+
+pub fn outstanding() -> sql.Rows<OutstandingDuty> {
+  """
+    select outstanding.*, release.starts_at, release.ends_at, release.km
     from {access.outstanding()} join {access.releases()} on release.id = outstanding.release_id
-    where outstanding.tram_id = any({tram_ids})
-      and release.starts_at is not null and release.ends_at is not null and release.km is not null
-    """)
+    where release.starts_at is not null and release.ends_at is not null and release.km is not null
+    """
+}
+
+fn outstanding_on(edit tx: Tx, tram_ids: [Int]) -> List<Booking> {
+  tx.all<Booking>("select * from {outstanding()} where tram_id = any({tram_ids})")
 }
 
 // The limit on a run's length keeps this from reading all of a tram's earlier runs.

@@ -24,6 +24,7 @@ const routes: List<(Str, Str, Str?)> = [
   ("POST", "/swaps/correction", "mechanic"),
   ("POST", "/runs", "dispatcher"),
   ("POST", "/runs/1/correction", "dispatcher"),
+  ("GET", "/reports/duties", none),
   ("GET", "/trams", none),
   ("GET", "/trams/T1", none),
   ("GET", "/trams/T1/swaps", none),

@@ -1,6 +1,8 @@
 import json
 import server/scenarios
-import ./scenes { Depot, SwapSent, add_motor, day_duty, day_run, february, new_depot, with_server }
+import ./scenes {
+  Depot, DutySent, SwapSent, add_motor, day_duty, day_run, february, new_depot, with_server,
+}
 
 with scenarios
 
@@ -70,5 +72,47 @@ test "the report picks and orders parts by what's left after their pending dista
     expect listed(depot, "") == ["T2 B 1000.000", "T1 A 500.000"]
     expect listed(depot, "?within_km=300") == ["T2 B 1000.000"]
     expect listed(depot, "?within_km=299.999").is_empty()
+  })
+}
+
+fn board(depot: Depot) -> List<BoardEntry> {
+  json.decode<Board>(depot.dispatcher.get("/reports/duties").body).duties
+}
+
+test "the board has the outstanding duties, by their start and then by release" {
+  with_server(() => {
+    depot = new_depot()
+    expect board(depot).is_empty()
+
+    _ = depot.swap_all([SwapSent { on: "A" }, SwapSent { tram: "T2", on: "B" }])
+    ids = [(3, "T2"), (3, "T1"), (2, "T1"), (4, "T1"), (5, "T1")].map(
+      ((day, tram)) => depot.released_for(day_duty(day, 10), tram)
+    )
+    _ = (depot.release(), depot.cancel(ids[3]), depot.logged(day_run(5, 10).settling([ids[4]])))
+    _ = depot.logged(day_run(3, 10))
+
+    expect board(depot).map(entry => entry.release) == [ids[2], ids[0], ids[1]]
+    expect depot.mechanic.get("/reports/duties").json_at("duties.1")
+      == `{"release":1,"tram":"T2","duty":{"starts_at":"2027-02-03T06:00:00.000Z",`
+        + `"ends_at":"2027-02-03T22:00:00.000Z","km":10.000},"is_overdue":true,"is_fit":true,`
+        + `"obstacles":{"expired":[],"unconfirmed":[],"insufficient":[],"empty_positions":[]}}`
+  })
+}
+
+test "a duty is overdue once it has ended, and stays on the board when its tram becomes unfit" {
+  with_server(() => {
+    depot = new_depot()
+    _ = depot.swap_all([SwapSent { on: "A", at: february(1) }, SwapSent { tram: "T2", on: "B" }])
+    today = DutySent { starts_at: february(28, 30), ends_at: february(28, 34), km: 100 }
+    _ = (depot.released_for(today), depot.released_for(today, "T2"))
+    expect board(depot).map(entry => (entry.is_overdue, entry.is_fit))
+      == [(false, true), (false, true)]
+
+    _ = depot.logged(day_run(1, 900))
+    scenarios.move_clock(1h)
+    expect board(depot).map(entry => (entry.is_overdue, entry.is_fit))
+      == [(true, false), (true, true)]
+    expect json.encode(board(depot)[0].obstacles)
+      == depot.mechanic.get("/trams/T1").json_at("obstacles")
   })
 }
