@@ -1,17 +1,12 @@
 // A swap is open while it takes off something other than what its position held. These tests follow
 // one brake, W, as the swaps that are missing from its history come in.
 import json { Json }
-import time
 import server/scenarios
-import ./scenes { Depot, RunSent, SwapSent, hire_crew, is_refused, with_server }
+import ./scenes { Depot, RunSent, SwapSent, hire_crew, is_refused, may, with_server }
 import ./terms { Km }
 import ./fitness
 
 with scenarios
-
-fn may(day: Int, hour: Int = 0) -> Moment {
-  (time.Date.of(2026, 5, day) else panic("that's a day in May")).start_of_day() + 1h * hour
-}
 
 fn log_day(depot: Depot, tram: Str, day: Int, km: Km) {
   _ = depot.logged(RunSent { tram, started_at: may(day, 6), ended_at: may(day, 22), km })

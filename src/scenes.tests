@@ -76,6 +76,11 @@ pub fn february(day: Int, hour: Int = 0) -> Moment {
   (time.Date.of(2027, 2, day) else panic("that's a day in February")).start_of_day() + 1h * hour
 }
 
+// A time in May of the year before.
+pub fn may(day: Int, hour: Int = 0) -> Moment {
+  (time.Date.of(2026, 5, day) else panic("that's a day in May")).start_of_day() + 1h * hour
+}
+
 pub data SwapSent is Json {
   tram: Text = "T1",
   position: Text = "front",
