@@ -1,8 +1,8 @@
 // Compares the server with a plain model, which goes through a few days hour by hour. The model
 // calls none of the server's code, and keeps no fittings: it replays the swaps for each question.
 import json { Json }
-import server/scenarios
-import ./scenes { Depot, RunSent, SwapSent, february, new_depot, with_server }
+import server/scenarios { Reply }
+import ./scenes { Depot, DutySent, RunSent, SwapSent, february, is_refused, new_depot, with_server }
 import ./terms { Km }
 
 with scenarios
@@ -58,10 +58,22 @@ fn Run.is_during(self, tram: Str, hour: Int) -> Bool {
   @place.tram == tram and @start <= hour < @start + @length
 }
 
-// Swaps and runs are keyed by the server's ids. A motor's last life is its present one.
+fn Run.overlaps(self, other: Run) -> Bool {
+  for hour in @start..@start + @length {
+    if other.is_during(@place.tram, hour) { return true }
+  }
+
+  false
+}
+
+// Swaps, runs and duties are keyed by the server's ids. A duty is kept as the run that it plans,
+// until it's cancelled, and `settles` has the one that a run names. A motor's last life is its
+// present one.
 type Model {
   swaps: Map<Int, Swap> = Map(),
   runs: Map<Int, Run> = Map(),
+  duties: Map<Int, Run> = Map(),
+  settles: Map<Int, Int> = Map(),
   lives: Map<Motor, List<Life>>,
 }
 
@@ -113,11 +125,34 @@ fn Model.meters_in(self, tram: Str, hour: Int) -> Int {
   @runs.values().filter(run => run.is_during(tram, hour)).sum(run => run.meters_in(hour))
 }
 
+fn Model.outstanding(self) -> List<Int> {
+  @duties.keys().filter(duty => not @runs.any((id, _) => @settles.get(id) == some(duty)))
+}
+
+fn Model.pending_in(self, tram: Str, hour: Int) -> Int {
+  if @runs.any((_, run) => run.is_during(tram, hour)) { return 0 }
+  planned = @outstanding().map(id => @duties[id])
+  planned.filter(duty => duty.is_during(tram, hour)).sum(duty => duty.meters_in(hour))
+}
+
 fn Model.total(self, motor: Motor) -> Int {
-  var meters = @life(motor).prior
+  @life(motor).prior + @while_fitted(motor, (tram, hour) => @meters_in(tram, hour))
+}
+
+fn Model.unconfirmed(self, motor: Motor) -> Int {
+  @before_open_swaps(motor, (tram, hour) => @meters_in(tram, hour))
+}
+
+fn Model.pending(self, motor: Motor) -> Int {
+  @while_fitted(motor, (tram, hour) => @pending_in(tram, hour))
+    + @before_open_swaps(motor, (tram, hour) => @pending_in(tram, hour))
+}
+
+fn Model.while_fitted(self, motor: Motor, meters_in: fn(Str, Int) -> Int) -> Int {
+  var meters = 0
   for hour in 0..=last_hour {
     for place in Place.all {
-      if @held(place, hour) == some(motor) { meters += @meters_in(place.tram, hour) }
+      if @held(place, hour) == some(motor) { meters += meters_in(place.tram, hour) }
     }
   }
 
@@ -125,12 +160,12 @@ fn Model.total(self, motor: Motor) -> Int {
 }
 
 // From each open swap that takes the motor off, it goes back until it meets another swap there.
-fn Model.unconfirmed(self, motor: Motor) -> Int {
+fn Model.before_open_swaps(self, motor: Motor, meters_in: fn(Str, Int) -> Int) -> Int {
   var meters = 0
   for _, swap in @swaps {
     if swap.off != motor or not @is_open(swap) { continue }
     for hour in reverse 0..swap.hour {
-      meters += @meters_in(swap.place.tram, hour)
+      meters += meters_in(swap.place.tram, hour)
       if @swaps.any((_, other) => other.place == swap.place and other.hour == hour) { break }
     }
   }
@@ -160,25 +195,26 @@ data Worn is Json {
   limit_km: Km,
   total_km: Km,
   unconfirmed_km: Km,
-  pending_km: Km = 0,
+  pending_km: Km,
   remaining_km: Km,
   open_swaps: List<OpenSwap>? = none,
 }
 
-fn Worn.least_left(self) -> Km { @remaining_km - @unconfirmed_km }
+fn Worn.least_left(self) -> Km { @remaining_km - @unconfirmed_km - @pending_km }
 
 // The tram's parts that may have no more than `margin` left.
 fn Model.worn(self, tram: Str, margin: Int) -> List<Worn> {
   Place.all.filter(place => place.tram == tram).filter_map(place => {
     motor = try @held(place, last_hour)
     (limit, total, unconfirmed) = (@life(motor).limit, @total(motor), @unconfirmed(motor))
-    if limit - total - unconfirmed > margin { return none }
+    if limit - total - unconfirmed - @pending(motor) > margin { return none }
     Worn {
       position: place.position,
       serial: motor.serial(),
       limit_km: Km.units(limit),
       total_km: Km.units(total),
       unconfirmed_km: Km.units(unconfirmed),
+      pending_km: Km.units(@pending(motor)),
       remaining_km: Km.units(limit - total),
     }
   })
@@ -191,12 +227,14 @@ data Obstacles is Json {
   empty_positions: List<Text> = [],
 }
 
-// `front` is its tram's only required position.
-fn Model.obstacles(self, front: Place) -> Obstacles {
+fn Model.obstacles(self, tram: Str) -> Obstacles {
+  front = if tram == "T1" { Place.first_front } else { :second_front }  // the one that's required
   var found = Obstacles {}
-  for part in @worn(front.tram, 0) {
+  for part in @worn(tram, 0) {
     if part.total_km >= part.limit_km {
       found.expired.push(part)
+    } else if part.total_km + part.unconfirmed_km < part.limit_km {
+      found.insufficient.push(part)
     } else {
       motor = Motor.from_name(part.serial.lower_ascii()) else panic("a serial is a motor's name")
       found.unconfirmed.push(Worn { ..part, open_swaps: @open_swaps(motor) })
@@ -224,6 +262,30 @@ fn Model.report(self, margin: Int) -> List<Listed> {
   trams.filter(each => not each.parts.is_empty()).sorted_by(each => each.parts[0].least_left())
 }
 
+data OnBoard is Json {
+  release: Int,
+  tram: Text,
+  duty: DutySent,
+  is_overdue: Bool,
+  is_fit: Bool,
+  obstacles: Obstacles,
+}
+
+fn Model.board(self) -> List<OnBoard> {
+  @outstanding().sorted_by(id => (@duties[id].start, id)).map(id => {
+    duty = @duties[id]
+    obstacles = @obstacles(duty.place.tram)
+    OnBoard {
+      release: id,
+      tram: duty.place.tram,
+      duty: duty.planned(),
+      is_overdue: true,
+      is_fit: obstacles == Obstacles {},
+      obstacles,
+    }
+  })
+}
+
 // ## The same steps, on the server
 
 fn Swap.sent(self) -> SwapSent {
@@ -246,7 +308,14 @@ fn Run.sent(self) -> RunSent {
   }
 }
 
+fn Run.planned(self) -> DutySent {
+  sent = @sent()
+  DutySent { starts_at: sent.started_at, ends_at: sent.ended_at, km: sent.km }
+}
+
 // `swap` names any part as the one that came off, and `replace` names the one that was there.
+// `settle` logs a run that names a duty, which is the planned one if none is given. `resettle` puts
+// the planned one in place of another run.
 type Step =
   | swap(Swap)
   | replace(place: Place, hour: Hour, on: Motor?)
@@ -254,49 +323,79 @@ type Step =
   | log(Run)
   | void_run(pick: u8, replacement: Run?)
   | correct_part(motor: Motor, limit: Distance?, prior: Distance?)
+  | release(Run)
+  | cancel(pick: u8)
+  | settle(pick: u8, run: Run?)
+  | resettle(run_pick: u8, duty_pick: u8)
 
 // No row has this id. It stands for a new row until the server has said whether it's accepted.
-const pending = 0
+const unsaved = 0
 
 fn Model.change_swaps(edit self, depot: Depot, voided: Int?, new: Swap?) {
   if new is some(swap) and swap.off is none and swap.on is none { return }
 
   var next = copy self
   if voided is some(id) { _ = next.swaps.swap_remove(id) }
-  if new is some(swap) { next.swaps[pending] = swap }
+  if new is some(swap) { next.swaps[unsaved] = swap }
   sent: List<SwapSent> = if new is some(swap) { [swap.sent()] } else { [] }
   reply = if voided is some(id) { depot.correct_swaps([id], sent) } else { depot.swap_all(sent) }
   is_allowed = next.is_possible() and not next.opens_a_swap_of(self)
   expect reply.status() == if not is_allowed { 409 } else if voided is none { 201 } else { 200 }
   if reply.status() == 409 { return }
 
-  if next.swaps.swap_remove(pending) is some(swap) {
+  if next.swaps.swap_remove(unsaved) is some(swap) {
     next.swaps[reply.int_at(if voided is none { "swaps.0.id" } else { "replacements.0.id" })] = swap
   }
 
   self = next
 }
 
-fn Model.change_runs(edit self, depot: Depot, voided: Int?, new: Run?) {
+fn Model.change_runs(edit self, depot: Depot, voided: Int?, new: Run?, duty: Int? = none) {
   var next = copy self
   if voided is some(id) { _ = next.runs.swap_remove(id) }
-  if new is some(run) { next.runs[pending] = run }
-  sent = new.map(run => run.sent())
+  if new is some(run) { next.runs[unsaved] = run }
+  sent = new.map(run => RunSent { ..run.sent(), settles: duty.map(id => [id]) })
   reply = if voided is some(id) {
     depot.correct_run(id, sent)
   } else {
     depot.log(sent else panic("it's a new run"))
   }
 
+  is_wrong = duty is some(named) and new is some(run) and not run.overlaps(@duties[named])
   expect reply.status()
-    == if not next.is_possible() { 409 } else if voided is none { 201 } else { 200 }
+    == if not next.is_possible() or is_wrong { 409 } else if voided is none { 201 } else { 200 }
   if reply.status() == 409 { return }
 
-  if next.runs.swap_remove(pending) is some(run) {
-    next.runs[reply.int_at(if voided is none { "id" } else { "replacement.id" })] = run
+  if next.runs.swap_remove(unsaved) is some(run) {
+    id = reply.int_at(if voided is none { "id" } else { "replacement.id" })
+    next.runs[id] = run
+    if duty is some(named) { next.settles[id] = named }
   }
 
   self = next
+}
+
+fn Model.release(edit self, depot: Depot, duty: Run) {
+  reply = depot.release_for(duty.planned(), duty.place.tram)
+  if @duties.any((_, other) => other.overlaps(duty)) {
+    expect is_refused(reply, 409, "duty_overlaps")
+    return
+  }
+
+  var next = copy self
+  next.duties[unsaved] = duty
+  next.expect_verdict(reply, duty.place.tram)
+  if reply.status() == 201 { @duties[reply.int_at("id")] = duty }
+}
+
+fn Model.cancel(edit self, depot: Depot, id: Int) {
+  is_outstanding = @outstanding().has(id)
+  expect depot.cancel(id).status() == if is_outstanding { 200 } else { 409 }
+  if is_outstanding { _ = @duties.swap_remove(id) }
+}
+
+fn Model.pick_duty(self, pick: u8) -> Int? {
+  if @duties.is_empty() { none } else { @duties.keys()[pick % @duties.size] }
 }
 
 fn Model.correct_part(edit self, depot: Depot, motor: Motor, limit: Int?, prior: Int?) {
@@ -324,6 +423,15 @@ fn Model.apply(edit self, depot: Depot, step: Step) {
       @change_runs(depot, @runs.keys()[pick % @runs.size], new)
     }
     :correct_part(motor, limit, prior) => @correct_part(depot, motor, limit?.meters, prior?.meters)
+    :release(duty) => @release(depot, duty)
+    :cancel(pick) => if @pick_duty(pick) is some(id) { @cancel(depot, id) }
+    :settle(pick, run) => if @pick_duty(pick) is some(id) {
+      @change_runs(depot, none, run else @duties[id], id)
+    }
+    :resettle(run_pick, duty_pick) => if @pick_duty(duty_pick) is some(id)
+        and not @runs.is_empty() {
+      @change_runs(depot, @runs.keys()[run_pick % @runs.size], @duties[id], id)
+    }
   }
 }
 
@@ -332,6 +440,7 @@ data PastLife is Json { old_limit_km: Km, old_prior_km: Km }
 data PartShown is Json {
   total_km: Km,
   unconfirmed_km: Km,
+  pending_km: Km,
   open_swaps: List<OpenSwap>,
   corrections: List<PastLife>,
 }
@@ -341,6 +450,7 @@ fn Model.expect_same(self, depot: Depot, margin: Int) {
     shown = json.decode<PartShown>(depot.supervisor.get("/parts/{motor.serial()}").body)
     expect shown.total_km.units == @total(motor)
     expect shown.unconfirmed_km.units == @unconfirmed(motor)
+    expect shown.pending_km.units == @pending(motor)
     expect shown.open_swaps == @open_swaps(motor)
     expect shown.corrections.map(past => Life {
       limit: past.old_limit_km.units,
@@ -348,27 +458,31 @@ fn Model.expect_same(self, depot: Depot, margin: Int) {
     }) == lives[..lives.size - 1]
   }
 
-  for front in [Place.first_front, :second_front] {
-    obstacles = @obstacles(front)
-    is_fit = obstacles == Obstacles {}
-    page = depot.supervisor.get("/trams/{front.tram}")
-    expect page.json_at("can_be_released") == "{is_fit}"
+  for tram in ["T1", "T2"] {
+    obstacles = @obstacles(tram)
+    page = depot.supervisor.get("/trams/{tram}")
+    expect page.json_at("can_be_released") == "{obstacles == Obstacles {}}"
     expect page.json_at("obstacles") == json.encode(obstacles)
-
-    reply = depot.release(front.tram)
-    expect reply.status() == if is_fit { 201 } else { 409 }
-    if is_fit {
-      expect reply.json_at("empty_positions") == json.encode(@empty_positions(front.tram))
-    } else {
-      expect reply.json_at("obstacles") == json.encode(obstacles)
-      for part in obstacles.expired + obstacles.unconfirmed {
-        expect reply.text_at("error").contains("part {part.serial} ")
-      }
-    }
+    @expect_verdict(depot.release(tram), tram)
   }
 
   report = depot.supervisor.get("/reports/near-limit?within_km={Km.units(margin)}")
   expect report.json_at("trams") == json.encode(@report(margin))
+  expect depot.mechanic.get("/reports/duties").json_at("duties") == json.encode(@board())
+}
+
+fn Model.expect_verdict(self, reply: Reply, tram: Str) {
+  obstacles = @obstacles(tram)
+  is_fit = obstacles == Obstacles {}
+  expect reply.status() == if is_fit { 201 } else { 409 }
+  if is_fit {
+    expect reply.json_at("empty_positions") == json.encode(@empty_positions(tram))
+  } else {
+    expect reply.json_at("obstacles") == json.encode(obstacles)
+    for part in obstacles.expired + obstacles.unconfirmed + obstacles.insufficient {
+      expect reply.text_at("error").contains("part {part.serial} ")
+    }
+  }
 }
 
 fn new_model(depot: Depot) -> Model {
@@ -387,6 +501,7 @@ fn new_model(depot: Depot) -> Model {
 // So that a short list of steps has something to change.
 const first_steps: List<Step> = [
   :replace(:first_front, 1, :a),
+  :release(Run { place: :first_front, start: 4, length: 6, speed: :uneven }),
   :log(Run { place: :first_front, start: 2, length: 4, speed: :fast }),
   :log(Run { place: :second_front, start: 5, length: 6, speed: :slow }),
   :log(Run { place: :second_front, start: 0, length: 5, speed: :uneven }),
@@ -467,4 +582,29 @@ test "the server agrees with the model on what would open a saved swap" {
   fit = Step.replace(:first_front, 3, :b)
   steps: List<Step> = each([marked, fit, :void_swap(3, none)], [fit, marked, :void_swap(2, none)])
   compare(steps + [:replace(:first_front, 4, :a), :replace(:first_front, 4, none)], :half)
+}
+
+// T1 is out from 2 to 6, and has a duty from 4 to 10. This changes its part before, in and after
+// that duty, and then moves the part that came off to T2, whose duties count the rest of its life.
+test "the server agrees with the model on duties that are split, settled and cancelled" {
+  set_time_limit(120s)
+  (hour, off) = (each(5, 7, 8, 11), each(Motor.a, :b))
+  compare(
+    [
+      :correct_part(:a, :double, none),
+      :void_run(0, Run { place: :first_front, start: 2, length: 4, speed: :slow }),
+      :log(Run { place: :first_front, start: 8, length: 1, speed: :slow }),
+      :swap(Swap { place: :first_front, hour, off, on: none, is_out_of_order: true }),
+      :replace(:second_front, 11, off),
+      :release(Run { place: :second_front, start: 11, length: 2, speed: :fast }),
+      :release(Run { place: :second_front, start: 10, length: 2, speed: :slow }),
+      :settle(0, Run { place: :first_front, start: 10, length: 1, speed: :slow }),
+      :settle(0, Run { place: :first_front, start: 9, length: 2, speed: :slow }),
+      :cancel(0),
+      :void_run(4, none),
+      :resettle(0, 1),
+      :cancel(0),
+    ],
+    :half,
+  )
 }
