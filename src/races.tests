@@ -2,7 +2,7 @@
 // the timing, the replies and the totals have to be as if one request had come after the other.
 import tasks
 import server/scenarios { Reply }
-import ./scenes { Depot, SwapSent, day_run, february, is_refused, new_depot, with_server }
+import ./scenes { Depot, SwapSent, day_duty, day_run, february, is_refused, new_depot, with_server }
 import ./terms { Km }
 
 with scenarios
@@ -289,5 +289,73 @@ test "when a part is corrected twice at once, both are saved, each with what it 
     )
     expect shown.int_at("corrections.size") == 2 and past[0] == "1000.000 0.000"
     expect past[1] is "2000.000 0.000" | "1000.000 5.000"
+  })
+}
+
+// ## Duties
+
+test "when a tram is released twice at once, its parts' life is only promised once" {
+  set_time_limit(120s)
+  with_server(() => {
+    depot = new_depot()
+    _ = depot.swapped(SwapSent { on: "A", at: february(1) })
+
+    (first, second) =
+      race(() => depot.release_for(day_duty(2, 500)), () => depot.release_for(day_duty(3, 500)))
+    expect [first, second].count(reply => reply.status() == 201) == 1
+    expect [first, second].count(reply => is_refused(reply, 409, "not_fit")) == 1
+    expect depot.pending("A") == 500
+  })
+}
+
+// The distance moves from the part's pending distance to its total.
+test "a release that races a duty's run counts its distance once" {
+  set_time_limit(120s)
+  with_server(() => {
+    depot = new_depot()
+    _ = depot.swapped(SwapSent { on: "A", at: february(1) })
+    id = depot.released_for(day_duty(2, 600))
+
+    (logged, released) = race(
+      () => depot.log(day_run(2, 600).settling([id])),
+      () => depot.release_for(day_duty(3, 400)),
+    )
+    expect logged.status() == 201 and is_refused(released, 409, "not_fit")
+    counted =
+      ["total_km", "pending_km"].map(name => released.json_at("obstacles.insufficient.0.{name}"))
+    expect counted.join(" ") is "0.000 1000.000" | "600.000 400.000"
+  })
+}
+
+test "when a duty is settled as it's cancelled, only one of them is saved" {
+  set_time_limit(120s)
+  with_server(() => {
+    depot = new_depot()
+    _ = depot.swapped(SwapSent { on: "A", at: february(1) })
+    id = depot.released_for(day_duty(2, 600))
+
+    (logged, cancelled) =
+      race(() => depot.log(day_run(2, 90).settling([id])), () => depot.cancel(id))
+    if logged.status() == 201 {
+      expect is_refused(cancelled, 409, "not_outstanding") and depot.total("A") == 90
+    } else {
+      expect is_refused(logged, 409, "wrong_release")
+      expect cancelled.status() == 200 and depot.total("A") == 0
+    }
+  })
+}
+
+test "when both of a duty's runs are voided at once, it's outstanding again" {
+  set_time_limit(120s)
+  with_server(() => {
+    depot = new_depot()
+    _ = depot.swapped(SwapSent { on: "A", at: february(1) })
+    run = day_run(2, 45).settling([depot.released_for(day_duty(2, 600))])
+    morning = depot.logged(scenes.RunSent { ..run, ended_at: february(2, 12) })
+    evening = depot.logged(scenes.RunSent { ..run, started_at: february(2, 12) })
+
+    (first, second) =
+      race(() => depot.correct_run(morning, none), () => depot.correct_run(evening, none))
+    expect first.status() == 200 and second.status() == 200 and depot.pending("A") == 600
   })
 }
