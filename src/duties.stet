@@ -79,13 +79,42 @@ data Covering is Row { booking: Int, run: Run }
 // Returns a plan for each of these trams' outstanding duties, and for `proposed`, which is a duty
 // that isn't saved yet.
 pub fn plans(edit tx: Tx, tram_ids: [Int], proposed: Booking?) -> List<Plan> {
+  claim if succeeds {
+    last outstanding_on(tram_ids: tram_ids) returned saved
+      and last runs_during(bookings: all) returned found
+      and all == (if proposed is some(booking) { saved + [booking] } else { saved })
+      and are_plans_of(result, all, found)
+  }
+
+  claim if fails { outstanding_on failed or runs_during failed }
+
   var bookings = outstanding_on(edit tx, tram_ids)
   if proposed is some(booking) { bookings.push(booking) }
 
   make_plans(bookings, runs_during(edit tx, bookings))
 }
 
+// Each booking has a plan, whose gaps are its hours less those of the runs that were found for it.
+spec fn are_plans_of(made: [Plan], bookings: [Booking], found: [Covering]) -> Bool {
+  made.size == bookings.size
+    and every i in 0..made.size { is_plan_of(made[i], bookings[i], runs_of(found, i)) }
+}
+
+spec fn runs_of(found: [Covering], booking: Int) -> [Run] {
+  found.filter(each => each.booking == booking).map(each => each.run)
+}
+
+spec fn is_plan_of(plan: Plan, booking: Booking, runs: [Run]) -> Bool {
+  plan.tram_id == booking.tram_id
+    and plan.duty.started_at == booking.duty.starts_at
+    and plan.duty.ended_at == booking.duty.ends_at
+    and plan.duty.km == booking.duty.km
+    and pending.are_gaps_of(plan.gaps, plan.duty, runs)
+}
+
 fn make_plans(bookings: [Booking], found: [Covering]) -> List<Plan> {
+  claim are_plans_of(result, bookings, found)
+
   by_booking = found.group_by(each => each.booking)
   List.filled_by(bookings.size, i => {
     Booking { tram_id, duty } = bookings[i]

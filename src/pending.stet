@@ -21,9 +21,27 @@ pub spec fn are_gaps_of(gaps: [Gap], duty: Run, runs: [Run]) -> Bool {
 
 pub fn gaps(duty: Run, runs: [Run]) -> List<Gap> {
   claim are_gaps_of(result, duty, runs)
+  claim if runs.is_empty() {
+    result == [Gap { from: duty.started_at, until: duty.ended_at }]
+  }
 
   var found = List<Gap>(), from = duty.started_at
-  for run in runs.sorted_by(run => run.started_at) {
+  sorted = runs.sorted_by(run => run.started_at)
+  for at, run in sorted {
+    invariant duty.started_at <= from
+    invariant if at == 0 { found.is_empty() and from == duty.started_at }
+    invariant every gap in found { gap.until <= from }
+    invariant every i in 1..found.size { found[i - 1].until <= found[i].from }
+    invariant every i in 0..at { sorted[i].ended_at <= from }
+
+    // The gaps before `from` are final, since no later run starts in one.
+    invariant every moment: Moment {
+      (any gap in found { gap.from <= moment < gap.until })
+        == (moment < from
+          and is_during(duty, moment)
+          and not any each in sorted { is_during(each, moment) })
+    }
+
     until = min(run.started_at, duty.ended_at)
     if from < until { found.push(Gap { from, until }) }
     from = max(from, run.ended_at)
@@ -68,4 +86,16 @@ fn km_in(gap: Gap, duty: Run, period: Period) -> Km {
   if period.removed_at is some(end) and end < until { until = end }
   if from >= until { return 0 }
   mileage.earned(duty, Period { fitted_at: from, removed_at: until })
+}
+
+// Until some of a duty is logged, a part has as much pending as it will earn if that goes to plan.
+pub proof fn a_duty_reserves_what_its_run_would_earn(plan: Plan, period: Period) {
+  require plan.gaps == gaps(plan.duty, [])
+
+  claim km_during([plan], period) == mileage.earned(plan.duty, period)
+
+  spec whole = Gap { from: plan.duty.started_at, until: plan.duty.ended_at }
+  prove plan.gaps == [whole]
+  prove meters_in(whole, plan.duty, period) == mileage.share(plan.duty, period)
+  prove meters_of(plan, period) == meters_in(whole, plan.duty, period)
 }
