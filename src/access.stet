@@ -246,7 +246,7 @@ pub type Settlements {}
 
 Settlements is tables.Shared {
   name = "settlement"
-  fixed = ["run_id", "release_id"]
+  fixed = ["run_id", "release_id", "tram_id"]
 }
 
 pub fn settlements() -> sql.Rows<Settlements> { Settlements.rows().read_only() }

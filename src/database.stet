@@ -283,7 +283,9 @@ pub Migrations is db.Schema {
           where starts_at is not null and cancelled_at is null
         """,
     ),
-    // The releases that a run names. They stay when it's voided, but no longer count.
+    // The releases that a run names. They stay when it's voided, but no longer count. The next
+    // rules tie every table to one `tram_id`, or all of the fleet's runs and releases would take
+    // turns.
     db.step(
       "create_settlement",
       """
@@ -291,6 +293,7 @@ pub Migrations is db.Schema {
           id bigserial primary key,
           run_id bigint not null references run,
           release_id bigint not null references release,
+          tram_id bigint not null,
           unique (run_id, release_id));
         create index settlement_by_release on settlement (release_id)
         """,
@@ -301,7 +304,7 @@ pub Migrations is db.Schema {
       """
         exists (select 1 from run, release
           where run.id = settlement.run_id and release.id = settlement.release_id
-            and release.tram_id = run.tram_id
+            and run.tram_id = settlement.tram_id and release.tram_id = settlement.tram_id
             and release.starts_at < run.ended_at and run.started_at < release.ends_at
             and (release.cancelled_at is null or run.voided_at is not null))
         """,
@@ -309,7 +312,7 @@ pub Migrations is db.Schema {
     db_rules.on_delete("settlement_is_kept", "settlement", "false").ignorable(),
     db_rules.on_update("settlement_is_final", "settlement", "false").ignorable(),
     // Nearly every duty is settled, so finding the rest from the settlements would take too long.
-    // The rule makes this table exactly what `duties.refresh` would leave.
+    // The rules make this table exactly what `duties.refresh` would leave.
     db.step(
       "create_outstanding",
       """
@@ -323,13 +326,18 @@ pub Migrations is db.Schema {
       "outstanding_follows_duty",
       "release",
       """
-        (select outstanding.tram_id from outstanding where outstanding.release_id = release.id)
-          is not distinct from case
-            when release.starts_at is not null and release.cancelled_at is null
-              and not exists (select 1 from settlement join run on run.id = settlement.run_id
-                where settlement.release_id = release.id and run.voided_at is null)
-            then release.tram_id end
+        exists (select 1 from outstanding
+          where outstanding.release_id = release.id and outstanding.tram_id = release.tram_id)
+        = (release.starts_at is not null and release.cancelled_at is null
+          and not exists (select 1 from settlement join run on run.id = settlement.run_id
+            where settlement.release_id = release.id and run.voided_at is null
+              and settlement.tram_id = release.tram_id and run.tram_id = release.tram_id))
         """,
+    ).ignorable(),
+    db_rules.always(
+      "outstanding_has_its_tram",
+      "outstanding",
+      "tram_id = (select release.tram_id from release where release.id = outstanding.release_id)",
     ).ignorable(),
     db_rules.on_delete("release_is_kept", "release", "false").ignorable(),
     db_rules.on_update(

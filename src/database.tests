@@ -261,7 +261,7 @@ fn depot_with_duties() -> Depot {
 }
 
 fn add_settlement(release_id: Int) -> sql.Statement {
-  "insert into settlement (run_id, release_id) values (1, {release_id})"
+  "insert into settlement (run_id, release_id, tram_id) values (1, {release_id}, 1)"
 }
 
 fn drop_outstanding(release_id: Int) -> sql.Statement {
@@ -298,13 +298,14 @@ test "the outstanding duties are just those that aren't settled or cancelled" {
       drop_outstanding(1),
       add_settlement(1),
       "update release set {cancelling()} where id = 1",
-      "update outstanding set tram_id = 2",
+      "update outstanding set release_id = 2 where release_id = 1",
       "insert into outstanding values (2, 1)",
       "insert into outstanding values (4, 1)",
       "update run set voided_by = 3, voided_at = now(), void_reason = 'a slip' where id = 2",
       add_duty(9),
     ]
     for change in changes { expect broken_by([change]) == "outstanding_follows_duty" }
+    expect broken_by(["insert into outstanding values (2, 2)"]) == "outstanding_has_its_tram"
   })
 }
 

@@ -27,11 +27,11 @@ pub fn overlap() -> error.Error {
   error.conflict("the tram already has a duty in those hours", "duty_overlaps")
 }
 
-data Settlement is Row { run_id: Int, release_id: Int }
+data Settlement is Row { run_id: Int, release_id: Int, tram_id: Int }
 
 // Records that a new run settles these releases' duties. It fails with 409 unless each has an
 // uncancelled duty of the run's tram, which overlaps the run.
-pub fn settle(dispatcher: Dispatcher, edit tx: Tx, run_id: Int, release_ids: [Int]) {
+pub fn settle(dispatcher: Dispatcher, edit tx: Tx, tram: Tram, run_id: Int, release_ids: [Int]) {
   if release_ids.is_empty() { return }
 
   matching = Set.of(tx.all<Int>("""
@@ -47,7 +47,8 @@ pub fn settle(dispatcher: Dispatcher, edit tx: Tx, run_id: Int, release_ids: [In
     )
   }
 
-  settlements = Set.of(release_ids).map(release_id => Settlement { run_id, release_id })
+  settlements =
+    Set.of(release_ids).map(release_id => Settlement { run_id, release_id, tram_id: tram.id.value })
   _ = tx.insert_all(access.settlements_to_record(dispatcher), settlements)
   refresh(edit tx, release_ids)
 }

@@ -66,7 +66,7 @@ fn insert(dispatcher: Dispatcher, edit tx: Tx, new: NewRun) -> LoggedRun {
     on conflict do nothing returning id
     """)
     else fail error.conflict("the tram already has a run in those hours", "runs_overlap")
-  duties.settle(dispatcher, edit tx, id, new.settles)
+  duties.settle(dispatcher, edit tx, tram, id, new.settles)
   with_id(edit tx, id)
 }
 
