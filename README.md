@@ -1,7 +1,8 @@
 # Tram component swaps
 
 An HTTP service on Postgres that follows numbered parts from tram to tram, totals their mileage, and
-blocks the release of trams that carry expired parts. [NOTES.md](NOTES.md) has the rules.
+blocks the release of trams that carry expired parts, or parts that their duties would use up.
+[NOTES.md](NOTES.md) has the rules.
 
 ## Running it
 Build it with `stet build`. It needs Postgres 14 or later, and creates its own tables.
@@ -30,6 +31,11 @@ lists the names that it answers to. Several copies can share one database.
     call $SUE /parts/B-1                 # 49,980 km, with half of that day's distance
     call $SUE /trams/101/releases '{}'   # 201
 
+    # Release it for the next day's work, which is pending until it's logged.
+    call $SUE /trams/101/releases '{"duty":{"starts_at":"2027-01-05T06:00:00Z","ends_at":"2027-01-05T22:00:00Z","km":160}}'
+    call $DI /reports/duties             # release 2
+    call $DI /runs '{"tram":"101","started_at":"2027-01-05T06:00:00Z","ended_at":"2027-01-05T21:00:00Z","km":150,"settles":[2]}'
+
 ## Routes
 A field with `?` is optional. Times are RFC 3339, and distances are in km, to three places. A kind
 is `motor`, `brake` or `wheel`.
@@ -41,15 +47,17 @@ is `motor`, `brake` or `wheel`.
 | mechanic | `POST /parts` | `serial`, `kind`, `limit_km`, `prior_km?` |
 | | `POST /swaps` | `swaps`, each with `tram`, `position`, `off?`, `on?`, `at?`, `is_out_of_order?` |
 | | `POST /swaps/correction` | `reason`, `void` (swaps' ids), `replacements?` (swaps, each with its `at`) |
-| dispatcher | `POST /runs` | `tram`, `started_at`, `ended_at`, `km` |
+| dispatcher | `POST /runs` | `tram`, `started_at`, `ended_at`, `km`, `settles?` (releases' ids) |
 | | `POST /runs/:id/correction` | `reason`, `replacement?` (a run) |
 | supervisor | `POST /trams` | `number`, `positions`, each with `name`, `kind`, `is_required?` |
 | | `PUT /trams/:number/positions/:name` | `kind`, `is_required?`. Adds a position, or changes one |
 | | `POST /parts/:serial/correction` | `reason`, `kind?`, `limit_km?`, `prior_km?` |
-| | `POST /trams/:number/releases` | 201, or 409 with the `obstacles` |
-| | `GET /reports/near-limit?within_km=5000` | The trams that carry a part whose `remaining_km` less `unconfirmed_km` is that much or less, least first. The default is 5,000 |
-| any of them | `GET /trams/:number` | Its parts, their totals, and whether it can be released |
+| | `POST /trams/:number/releases` | `duty?`, with `starts_at`, `ends_at`, `km`. 201, or 409 with the `obstacles` |
+| | `POST /releases/:id/cancellation` | `reason` |
+| | `GET /reports/near-limit?within_km=5000` | The trams that carry a part whose `remaining_km` less `unconfirmed_km` and `pending_km` is that much or less, least first. The default is 5,000 |
+| any of them | `GET /trams/:number` | Its parts, their totals, and whether it can be released with no duty |
 | | `GET /parts/:serial` | Its total, each fitting's share of that, its `open_swaps` and its corrections |
+| | `GET /reports/duties` | The outstanding `duties`, by `starts_at` and then release |
 | | `GET /trams`, `/parts`, `/trams/:number/swaps`, `/runs` or `/releases` | A page of `items`. Pass its `next` as `?after=` |
 
 A refusal has an `error` in words, and most have a `code`. To retry a write safely, send it with an
@@ -79,11 +87,32 @@ was entered. To reopen a swap, void it and enter a marked replacement in the sam
 - `expired` has the fitted parts whose total has reached their limit.
 - `unconfirmed` has those that only reach it once `unconfirmed_km` is added, each with its
   `open_swaps`, earliest first. Enter the swaps that are missing before those to settle it.
+- `insufficient` has those that only reach it once `pending_km` is added too. In a refusal,
+  `pending_km` includes the duty that was refused.
 - `empty_positions` has the required positions that are empty.
 
 A release that's granted has `empty_positions` of its own, in the reply and the list. Those are all of
 the positions that were empty then, in the tram's order. A release from before they were kept leaves
 the field out.
+
+**Duties.** A release's `duty` is the work that it's for, and has a run's limits on length and
+distance. It may be past or future. One that overlaps an uncancelled duty of that tram's gets 409
+`duty_overlaps`. **A release with no duty reserves nothing.** A duty is *outstanding* unless it's
+settled or cancelled:
+- It's settled while any run that isn't void has its release's id in `settles`. The duty has to be
+  that tram's, uncancelled, and overlap the run, or the run gets 409 `wrong_release`. If a day is
+  logged as several runs, **name the duty in the last,** since none of it is pending once it's settled.
+- A supervisor may cancel it while it's outstanding, and otherwise gets 409 `not_outstanding`. The
+  release stays in the list, with `cancelled_by`, `cancelled_at` and `cancel_reason`.
+
+**Pending distance.** An outstanding duty's distance is spread evenly over its time, and the hours that
+its tram's runs cover are left out. A part's `pending_km` is its share of the rest, on every tram,
+during its fittings and the periods that its unconfirmed distance covers. A part that's still fitted
+is taken to stay on. It's shown beside every `unconfirmed_km`, and is in no other distance.
+
+**The duty board** has each outstanding duty's `release`, `tram` and `duty`. `is_overdue` is true once
+it has ended, and `is_fit` and `obstacles` are as on its tram's page now. Nothing cancels a release by
+itself, so **hold back a tram that the board shows as unfit.**
 
 **Daily mileage.** A run is a tram's distance for a day, with the times that it went out and came
 in. A swap during a run splits the distance in proportion to time. For an exact split, log the day
@@ -98,40 +127,47 @@ void stays in the lists, with who voided it and why.
 ### Proved
 A proof can't see what a statement does. So these hold for any rows that the database returns, and
 that it returns the right ones is only tested. They also go by what has been entered: a release
-doesn't wait for a missing run, or for a missing swap that no other swap reveals.
+doesn't count a missing run that had no duty, or a missing swap that no other swap reveals.
 - **Releases.** On any route, a release is only saved if the same transaction has inspected that
-  tram, and found no required position empty, and every part's total and unconfirmed distance
-  together under its limit. It's saved with the names of just the positions that were found empty.
-  Such a tram is released, unless a statement fails. Any other gets 409, whose `obstacles` have each
-  expired part, each unconfirmed one and each empty required position, and no others. Its `error`
-  has each of those serials too.
+  tram with the release's duty, and found no required position empty, and every part's total,
+  unconfirmed and pending distance together under its limit. It's saved with the names of just the
+  positions that were found empty. Such a tram is released, unless the request is invalid, its duty
+  overlaps another or a statement fails. Any other gets 409, whose `obstacles` have each expired,
+  unconfirmed and insufficient part and each empty required position, and no others. Its `error` has
+  each of those serials too.
 - **Inspections.** Each position that was read is shown under its own tram, with the part that was
-  found there, and that part's limit, total and unconfirmed distance. `GET /trams/:number` gives the
-  verdict and obstacles that a release would.
+  found there, and that part's limit and its three distances. `GET /trams/:number` gives the verdict
+  and obstacles that a release with no duty would.
 - **Totals.** A total is the part's prior distance, plus what it earned in each of its own fittings.
   Its unconfirmed distance is what it would have earned in the periods that were found before its
   open swaps. Each of those earns its share of every run of its tram's, provided that the database
   gives the sum of the runs that start within it, and the runs that it begins or ends in.
+- **Pending distance.** Each moment of a duty is either in a run that was found for it or pending,
+  and never both. A part's `pending_km` is its share of that pending time, in each of its stays, for
+  the outstanding duties that were read and the one that's being judged. Until a run overlaps a duty,
+  that's exactly what the part would earn from the planned run. None of it is in a total.
 - **Shares.** A part's share of a run is within a meter of its share of the time. It's nothing if
   the part wasn't there, and the whole run if it was there throughout. However many swaps a position
   has, its parts never earn more than the run between them, and they earn all of it if the position
   was filled beforehand and has never been left empty.
 - **Fittings.** From a position's swaps, each part's fitting lasts until the next swap, and no two
   overlap. Storing them isn't proved, but the database checks it.
-- **The report** makes a release's inspection of every tram that was read. It lists each part that's
-  within the margin, counting its unconfirmed distance, under its own tram, and no other. Its order
-  is only tested.
+- **The near-limit report** makes a release's inspection of every tram that was read. It lists each
+  part that's within the margin, counting its unconfirmed and pending distance, under its own tram,
+  and no other. Its order is only tested.
+- **The board** has each duty that was read, with the verdict and obstacles from that inspection of
+  its tram. Its order and `is_overdue` are only tested.
 - **Roles.** A route that asks for a mechanic, a dispatcher, a supervisor or the admin lets no other
   role in. Finding a token's role is only tested.
 
 ### Checked by the compiler
-A statement can only write swaps or fittings with a mechanic in hand, runs with a dispatcher, and
-releases with a supervisor. None can truncate a table.
+A statement can only write swaps or fittings with a mechanic in hand, runs and what they settle with a
+dispatcher, and releases and cancellations with a supervisor. None can truncate a table.
 
 ### Checked by the database, at every commit
 These hold whichever route writes, and src/database.stet has them.
 - A serial is in one position at a time, a position has one part at a time, a part's kind is its
-  position's, and a tram's runs don't overlap.
+  position's, and neither a tram's runs nor its uncancelled duties overlap.
 - A part doesn't come off one position while it's in another, or off two at once. This is checked
   for each swap and fitting that's written, and not for those that are already stored.
 - The fittings are exactly those that follow from the swaps that aren't void. Each of those takes off
@@ -139,21 +175,25 @@ These hold whichever route writes, and src/database.stet has them.
 - No swap, run, part, part's correction or position is deleted. A swap or a run can only be changed
   by voiding it, once, with who did that and why. A part only changes along with a new correction
   that holds what it was, and that correction never changes.
+- No release is deleted, and its only change is to be cancelled, once, with who did that and why.
+- A run only names duties of its own tram's that it overlaps, and those stay on record. A duty is
+  never both settled and cancelled. The table of outstanding duties has just those that are neither.
 
 ### Only tested
-- All of the SQL: finding a tram, its positions and its parts, adding up runs, and what each write
-  saves. So it's only tested that a total doesn't depend on the order of entry, and that the report
-  and a release are given the same distances.
+- All of the SQL: finding a tram, its positions and its parts, adding up runs, finding its
+  outstanding duties and the runs in them, and what each write saves. So it's only tested that a total
+  doesn't depend on the order of entry, and that the reports and a release are given the same distances.
 - Finding the open swaps and how far back each goes, listing them as `open_swaps`, and that a saved
   swap never becomes open.
 - That a correction saves the right replacement, caller and reason; the other refusals; which role
   each route asks for; and retries.
-- Races. Swaps, runs, corrections and releases race in simulation, and all but new runs also race
-  through two real copies.
+- Races, including that supervisors who submit together can't promise a part's life twice. Swaps,
+  runs, corrections, releases and cancellations race in simulation, and through two real copies.
 
 The server is compared with a plain model, over generated late entries and corrections of swaps, runs
-and parts. That covers totals, open swaps, releases and the report. The query that adds up runs is
-also tried at each boundary, and each of the database's rules is sent writes that break it.
+and parts, and over duties that are settled and cancelled. That covers totals, open swaps, pending
+distance, releases and both reports. The queries that find runs are also tried at each boundary, and
+each of the database's rules is sent writes that break it.
 
 slow/full_depot.py times 200 trams and 4,000 parts with ten years of history. There, on four cores, a
 release took about 10 ms and the report 0.5 s. The report slows with the number of runs and with the

@@ -1,6 +1,8 @@
 #!/usr/bin/env python3
 """Times the service on 200 trams of 20 positions, with ten years of runs and a swap each year.
 
+Each run settles a duty, and each tram has three more that are outstanding.
+
 It needs psql, the built program in PROGRAM, a free port in PORT and an empty database in DATABASE_URL.
 """
 import os
@@ -31,11 +33,31 @@ insert into fitting (swap_id, position_id, part_id, fitted_at, removed_at)
     lead(happened_at) over (partition by position_id order by happened_at) from swap;
 analyze position, part, swap, fitting;
 commit;
+
+-- The rules would take many minutes over this many rows in one commit.
+alter table run disable trigger user;
+alter table release disable trigger user;
+alter table settlement disable trigger user;
 insert into run (tram_id, started_at, ended_at, km, recorded_by, recorded_at)
   select id, timestamptz '2010-01-01 06:00' + day * interval '1 day',
     timestamptz '2010-01-01 22:00' + day * interval '1 day', 200, 1, now()
   from generate_series(0, 3649) day, tram order by day;
-vacuum analyze tram, position, part, swap, fitting, run;
+insert into release (tram_id, released_by, released_at, empty_positions, starts_at, ends_at, km)
+  select tram_id, 1, started_at, '{}', started_at, ended_at, km from run order by id;
+insert into settlement (run_id, release_id, tram_id)
+  select run.id, release.id, run.tram_id
+  from run join release on (release.tram_id, starts_at) = (run.tram_id, started_at);
+alter table run enable trigger user;
+alter table release enable trigger user;
+alter table settlement enable trigger user;
+analyze run, release, settlement;
+with planned as (
+  insert into release (tram_id, released_by, released_at, empty_positions, starts_at, ends_at, km)
+    select id, 1, now(), '{}', timestamptz '2022-01-01 06:00' + day * interval '1 day',
+      timestamptz '2022-01-01 22:00' + day * interval '1 day', 30
+    from generate_series(0, 2) day, tram returning id, tram_id, starts_at, ends_at, km)
+insert into outstanding select * from planned;
+vacuum analyze tram, position, part, swap, fitting, run, release, settlement, outstanding;
 """
 
 
@@ -53,15 +75,24 @@ with running():
 
     part = timed(supervisor, "GET", "/parts/W1")
     assert part["total_km"] == 730_000 and len(part["fittings"]) == 10, part
+    assert part["pending_km"] == 90, part
     for query, count in [("", 50), ("?within_km=1000000", 4000)]:
         report = timed(supervisor, "GET", f"/reports/near-limit{query}")
         assert sum(len(tram["parts"]) for tram in report["trams"]) == count
 
+    board = timed(mechanic, "GET", "/reports/duties")["duties"]
+    assert len(board) == 600 and all(entry["is_fit"] for entry in board)
+
     timed(supervisor, "POST", "/trams/T7/releases")
+    duty = {"starts_at": "2021-01-01T06:00:00Z", "ends_at": "2021-01-01T22:00:00Z", "km": 9}
+    release = timed(supervisor, "POST", "/trams/T7/releases", {"duty": duty})["id"]
+    timed(supervisor, "POST", f"/releases/{release}/cancellation", {"reason": "snow"})
+    release = timed(supervisor, "POST", "/trams/T7/releases", {"duty": duty})["id"]
     for tail in ["", "/swaps", "/runs", "/releases"]:
         timed(supervisor, "GET", f"/trams/T7{tail}")
     run = {"tram": "T7", "started_at": "2021-01-01T06:00:00Z", "ended_at": "2021-01-01T22:00:00Z", "km": 9}
-    timed(dispatcher, "POST", "/runs", run)
+    logged = timed(dispatcher, "POST", "/runs", {**run, "settles": [release]})["id"]
+    timed(dispatcher, "POST", f"/runs/{logged}/correction", {"reason": "a slip", "replacement": run})
     swap = {"tram": "T10", "position": "p0", "off": "W1", "at": "2019-06-01T00:00:00Z"}
     timed(mechanic, "POST", "/swaps", {"swaps": [swap]})
 

@@ -312,13 +312,17 @@ pub Migrations is db.Schema {
     db_rules.on_delete("settlement_is_kept", "settlement", "false").ignorable(),
     db_rules.on_update("settlement_is_final", "settlement", "false").ignorable(),
     // Nearly every duty is settled, so finding the rest from the settlements would take too long.
-    // The rules make this table exactly what `duties.refresh` would leave.
+    // It has a copy of each, since releases that read their own table would conflict with each
+    // other. The rules make this table exactly what `duties.refresh` would leave.
     db.step(
       "create_outstanding",
       """
         create table outstanding (
           release_id bigint primary key references release,
-          tram_id bigint not null);
+          tram_id bigint not null,
+          starts_at timestamptz not null,
+          ends_at timestamptz not null,
+          km numeric(7, 3) not null);
         create index outstanding_by_tram on outstanding (tram_id)
         """,
     ),
@@ -335,9 +339,13 @@ pub Migrations is db.Schema {
         """,
     ).ignorable(),
     db_rules.always(
-      "outstanding_has_its_tram",
+      "outstanding_copies_duty",
       "outstanding",
-      "tram_id = (select release.tram_id from release where release.id = outstanding.release_id)",
+      """
+        (select (release.tram_id, release.starts_at, release.ends_at, release.km)
+            = (outstanding.tram_id, outstanding.starts_at, outstanding.ends_at, outstanding.km)
+          from release where release.id = outstanding.release_id)
+        """,
     ).ignorable(),
     db_rules.on_delete("release_is_kept", "release", "false").ignorable(),
     db_rules.on_update(

@@ -298,15 +298,25 @@ test "the outstanding duties are just those that aren't settled or cancelled" {
       drop_outstanding(1),
       add_settlement(1),
       "update release set {cancelling()} where id = 1",
-      "update outstanding set release_id = 2 where release_id = 1",
-      "insert into outstanding values (2, 1)",
-      "insert into outstanding values (4, 1)",
+      add_outstanding(2, 1),
       "update run set voided_by = 3, voided_at = now(), void_reason = 'a slip' where id = 2",
       add_duty(9),
     ]
     for change in changes { expect broken_by([change]) == "outstanding_follows_duty" }
-    expect broken_by(["insert into outstanding values (2, 2)"]) == "outstanding_has_its_tram"
+
+    copies: List<sql.Statement> = [
+      add_outstanding(2, 2),
+      add_outstanding(4, 2),
+      "update outstanding set starts_at = {february(2, 7)}",
+      "update outstanding set ends_at = {february(2, 21)}",
+      "update outstanding set km = 1",
+    ]
+    for change in copies { expect broken_by([change]) == "outstanding_copies_duty" }
   })
+}
+
+fn add_outstanding(release_id: Int, tram_id: Int) -> sql.Statement {
+  "insert into outstanding values ({release_id}, {tram_id}, {february(3, 6)}, {february(3, 22)}, 10)"
 }
 
 fn add_duty(day: Int) -> sql.Statement {
@@ -344,7 +354,10 @@ test "the only change to a release is to cancel it, once" {
       ]) == rule
     }
 
-    expect broken_by(["update release set km = 1 where id = 1"]) == rule
+    expect broken_by([
+      "update release set km = 1 where id = 1",
+      "update outstanding set km = 1 where release_id = 1",
+    ]) == rule
     expect broken_by([drop_outstanding(1), "update release set {cancelling()} where id = 1"])
       is none
     expect broken_by(["update release set cancel_reason = 'another' where id = 1"]) == rule

@@ -53,8 +53,6 @@ pub fn settle(dispatcher: Dispatcher, edit tx: Tx, tram: Tram, run_id: Int, rele
   refresh(edit tx, release_ids)
 }
 
-data OutstandingRow is Row { release_id: Int, tram_id: Int }
-
 // Works out again which of these releases' duties are outstanding. Call it after adding or
 // cancelling one, or voiding a run that names one, or the database's rules will refuse the commit.
 pub fn refresh(edit tx: Tx, release_ids: [Int]) {
@@ -62,13 +60,14 @@ pub fn refresh(edit tx: Tx, release_ids: [Int]) {
 
   table = access.outstanding_to_refresh()
   tx.execute("delete from {table} where release_id = any({release_ids})")
-  found = tx.all<OutstandingRow>("""
-    select release.id as release_id, release.tram_id from {access.duties()}
+  tx.execute("""
+    insert into {table} (release_id, tram_id, starts_at, ends_at, km)
+    select release.id, release.tram_id, release.starts_at, release.ends_at, release.km
+    from {access.duties()}
     where release.id = any({release_ids}) and not exists (
       select 1 from {access.settlements()} join {access.runs()} on run.id = settlement.run_id
       where settlement.release_id = release.id)
     """)
-  _ = tx.insert_all(table, found)
 }
 
 // A duty, and the tram that it's for.
@@ -125,18 +124,8 @@ fn make_plans(bookings: [Booking], found: [Covering]) -> List<Plan> {
   })
 }
 
-pub data OutstandingDuty is Row { release_id: Int, booking: Booking }
-
-pub fn outstanding() -> sql.Rows<OutstandingDuty> {
-  """
-    select outstanding.*, release.starts_at, release.ends_at, release.km
-    from {access.outstanding()} join {access.releases()} on release.id = outstanding.release_id
-    where release.starts_at is not null and release.ends_at is not null and release.km is not null
-    """
-}
-
 fn outstanding_on(edit tx: Tx, tram_ids: [Int]) -> List<Booking> {
-  tx.all<Booking>("select * from {outstanding()} where tram_id = any({tram_ids})")
+  tx.all<Booking>("select * from {access.outstanding()} where tram_id = any({tram_ids})")
 }
 
 // The limit on a run's length keeps this from reading all of a tram's earlier runs.

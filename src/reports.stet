@@ -146,7 +146,7 @@ fn board_entries(unlogged: [Unlogged], fleet: [Inspected], now: Moment) -> List<
 fn all_outstanding(edit tx: Tx) -> List<Unlogged> {
   tx.all<Unlogged>("""
     select duty.release_id, tram.*, duty.starts_at, duty.ends_at, duty.km
-    from {duties.outstanding()} duty join {access.trams()} on tram.id = duty.tram_id
+    from {access.outstanding()} duty join {access.trams()} on tram.id = duty.tram_id
     order by duty.starts_at, duty.release_id
     """)
 }

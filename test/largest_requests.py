@@ -1,5 +1,5 @@
 #!/usr/bin/env python3
-"""Sends the largest tram, batch of swaps, correction and run, and reads them after a restart."""
+"""Sends the largest tram, batch of swaps, correction, duty and run, and reads them after a restart."""
 from service import call, hire, must, running
 
 MOST = 200
@@ -34,10 +34,28 @@ with running():
     move_ids = [swap["id"] for swap in must(mechanic, "POST", "/swaps/correction", correction)["replacements"]]
     must(supervisor, "POST", f"/trams/{tram}/releases")
 
-    run = {"tram": tram, "started_at": "2020-01-02T00:00:00Z", "ended_at": "2020-01-03T01:00:00Z", "km": 5000}
-    must(dispatcher, "POST", "/runs", run)
+    duty = {"starts_at": "2020-01-02T00:00:00Z", "ends_at": "2020-01-03T01:00:00Z", "km": 5000}
+    status, refusal = call(supervisor, "POST", f"/trams/{tram}/releases", {"duty": duty})
+    insufficient = refusal["obstacles"]["insufficient"]
+    assert status == 409 and sorted(part["serial"] for part in insufficient) == sorted(serials)
+    assert all(part["pending_km"] == 5000 and part["serial"] in refusal["error"] for part in insufficient)
+
+    release = must(supervisor, "POST", f"/trams/{tram}/releases", {"duty": {**duty, "km": 4999.999}})["id"]
+    must(supervisor, "POST", f"/releases/{release}/cancellation", {"reason": "é" * 1000})
+
+    # One run settles a duty for every five minutes of its 25 hours.
+    times = [f"2020-01-{2 + m // 1440:02}T{m // 60 % 24:02}:{m % 60:02}:00Z" for m in range(0, 1501, 5)]
+    duties = [{"starts_at": start, "ends_at": end, "km": 16} for start, end in zip(times, times[1:])]
+    releases = [must(supervisor, "POST", f"/trams/{tram}/releases", {"duty": duty})["id"] for duty in duties]
+    assert [entry["release"] for entry in must(mechanic, "GET", "/reports/duties")["duties"]] == releases
+
+    run = {"tram": tram, "started_at": times[0], "ended_at": times[-1], "km": 5000}
+    status, refusal = call(dispatcher, "POST", "/runs", {**run, "settles": list(range(1, 19_000))})
+    assert status == 409 and refusal["code"] == "wrong_release"
+    assert must(dispatcher, "POST", "/runs", {**run, "settles": releases})["settles"] == releases
 
 with running():
+    assert must(mechanic, "GET", "/reports/duties")["duties"] == []
     status, refusal = call(supervisor, "POST", f"/trams/{tram}/releases")
     expired = refusal["obstacles"]["expired"]
     assert status == 409 and sorted(part["serial"] for part in expired) == sorted(serials)
