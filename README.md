@@ -195,7 +195,11 @@ and parts, and over duties that are settled and cancelled. That covers totals, o
 distance, releases and both reports. The queries that find runs are also tried at each boundary, and
 each of the database's rules is sent writes that break it.
 
-slow/full_depot.py times 200 trams and 4,000 parts with ten years of history. There, on four cores, a
-release took about 10 ms and the report 0.5 s. The report slows with the number of runs and with the
-number of fittings that the fitted parts have had, and a request's limit is 30 s. With six times as
-many fittings, on different days, it took 6 s and 180 MB.
+slow/full_depot.py times 200 trams and 4,000 parts with ten years of history, a settled duty for every
+run and three outstanding for each tram. There, on four cores, a release took about 20 ms and each
+report 0.5 s. Releases with duties that are sent together may be retried by the service, even if
+they're for different trams. With 8 at a time, all were granted, and the slowest took 1 s.
+
+A report slows with the number of runs and with the number of fittings that the fitted parts have
+had, and a request's limit is 30 s. With six times as many fittings, on different days, and no duties,
+the near-limit report took 6 s and 180 MB.
