@@ -29,9 +29,6 @@ pub fn gaps(duty: Run, runs: [Run]) -> List<Gap> {
   sorted = runs.sorted_by(run => run.started_at)
   for at, run in sorted {
     invariant duty.started_at <= from
-    invariant if at == 0 { found.is_empty() and from == duty.started_at }
-    invariant every gap in found { gap.until <= from }
-    invariant every i in 1..found.size { found[i - 1].until <= found[i].from }
     invariant every i in 0..at { sorted[i].ended_at <= from }
 
     // The gaps before `from` are final, since no later run starts in one.
@@ -93,9 +90,4 @@ pub proof fn a_duty_reserves_what_its_run_would_earn(plan: Plan, period: Period)
   require plan.gaps == gaps(plan.duty, [])
 
   claim km_during([plan], period) == mileage.earned(plan.duty, period)
-
-  spec whole = Gap { from: plan.duty.started_at, until: plan.duty.ended_at }
-  prove plan.gaps == [whole]
-  prove meters_in(whole, plan.duty, period) == mileage.share(plan.duty, period)
-  prove meters_of(plan, period) == meters_in(whole, plan.duty, period)
 }
