@@ -1,9 +1,9 @@
 # Notes
 
 ## Open questions
-- A part's fitting and a period of its unconfirmed distance can overlap on one tram, at two
-  positions. Should a duty in that time be pending once or twice? For now it's twice, as its run
-  would count once in `total_km` and again in `unconfirmed_km`.
+- Should a late swap be able to put a part on a tram at a time before it was scrapped? The ticket
+  refuses any swap that puts a scrapped part on, but then rule 4 would break, for that part and for
+  the one that it replaced. For now such a swap is saved, provided that a later one takes it off.
 
 ## What must always hold
 1. A tram is never released while a fitted part's total, unconfirmed and pending distance, with the
@@ -14,16 +14,20 @@
 4. A part earns mileage only while it's fitted, on every tram that it has been on. Its total is the
    same however late, and in whatever order, the swaps and the distances were entered.
 5. No distance is lost or counted twice, whether it's split around a swap or sent again.
-6. Only mechanics record swaps, only dispatchers log distance, and only supervisors release trams or
-   cancel duties.
-7. Correcting a swap, a run or a part, or cancelling a duty, erases nothing: the first entry stays,
-   with who changed it and why.
+6. Only mechanics record swaps, only dispatchers log distance, and only supervisors release trams,
+   cancel duties or scrap parts.
+7. Correcting a swap, a run or a part, cancelling a duty or scrapping a part erases nothing: the
+   first entry stays, with who changed it and why.
 8. The fittings, which rules 1 to 5 go by, are always those that follow from the swaps.
 9. The reports and a release always agree on a part's distances.
 10. A saved swap that isn't open never becomes open.
 11. A planned distance never enters a total, and no time counts as both run and pending.
 12. A tram's uncancelled duties never overlap.
 13. A duty is outstanding exactly while it isn't cancelled and no run that isn't void names it.
+14. No tram is released with a scrapped part on it, even if a mechanic and a supervisor submit
+    together. A part that's on a tram can't be scrapped, and no swap or correction leaves a scrapped
+    part on one.
+15. Scrapping is never undone, and the part's serial stays taken.
 
 ## Other rules
 - A part has used up its life when its total reaches its limit, and not only when it passes it.
@@ -35,6 +39,8 @@
   a misspelled duty isn't taken for none.
 - Only the parts that are fitted now can block a release, even if its duty is in the past.
 - A late entry, a correction or a cancellation counts at once, in the reports too.
+- Where a part's fitting and its unconfirmed period overlap on one tram, a duty in that time is
+  pending twice, since that's what its run would add.
 - A duty that runs cover in full has nothing pending, but is outstanding until a run names it.
 - Several runs may name one duty. A run that only touches a duty doesn't overlap it.
 - A run shows `settles` even if it's empty, in the order given, with each id once. A replacement
@@ -51,6 +57,8 @@
   another at the same time.
 - A part can't be fitted or taken off while the records have it elsewhere, even by a swap that's out
   of order. Its removal from there has to be entered first, or in the same request.
+- A scrapped part's fitting has to begin before the moment of its scrapping, but may end after it.
+- A scrapped part's kind, limit and prior distance can be corrected like any other's.
 - A run or a duty lasts at most 25 hours, covers at most 5,000 km, and may cross midnight.
 - Serials, tram numbers and positions' names ignore case, and can't be changed. They have up to 64
   ASCII letters, digits, `-`, `_` and `.`, and a serial may have `/`, which is `%2F` in a path.
