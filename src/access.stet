@@ -269,3 +269,16 @@ pub fn part_corrections() -> sql.Rows<PartCorrections> { PartCorrections.rows().
 pub fn part_corrections_to_record(_: Supervisor) -> sql.Writable<PartCorrections, sql.Everyone> {
   PartCorrections.rows()
 }
+
+pub type Scrappings {}
+
+Scrappings is tables.Shared {
+  name = "scrapping"
+  fixed = ["part_id", "scrapped_by", "scrapped_at", "scrap_reason"]
+}
+
+pub fn scrappings() -> sql.Rows<Scrappings> { Scrappings.rows().read_only() }
+
+pub fn scrappings_to_record(_: Supervisor) -> sql.Writable<Scrappings, sql.Everyone> {
+  Scrappings.rows()
+}

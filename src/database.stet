@@ -359,6 +359,19 @@ pub Migrations is db.Schema {
             old.empty_positions, old.starts_at, old.ends_at, old.km)
         """,
     ).ignorable(),
+    // It's a table of its own, so that only a supervisor can write it and the part stays as it was.
+    db.step(
+      "create_scrapping",
+      """
+        create table scrapping (
+          part_id bigint primary key references part,
+          scrapped_by bigint not null references account,
+          scrapped_at timestamptz not null,
+          scrap_reason text not null)
+        """,
+    ),
+    db_rules.on_delete("scrapping_is_kept", "scrapping", "false").ignorable(),
+    db_rules.on_update("scrapping_is_final", "scrapping", "false").ignorable(),
   ]
 }
 

@@ -364,3 +364,13 @@ test "the only change to a release is to cancel it, once" {
     expect broken_by(["delete from release where id = 1"]) == "release_is_kept"
   })
 }
+
+// ## Scrapping
+
+test "a scrapping can't be changed or deleted" {
+  with_server(() => {
+    _ = new_depot().scrap("A")
+    expect broken_by(["update scrapping set scrap_reason = 'another'"]) == "scrapping_is_final"
+    expect broken_by(["delete from scrapping"]) == "scrapping_is_kept"
+  })
+}

@@ -90,6 +90,18 @@ pub fn check_removals(edit tx: Tx, swap_ids: [Int]) {
   fail in_two_places(edit tx, elsewhere.part_id, elsewhere.position_id)
 }
 
+// It fails with 409 if the part is on a tram now.
+pub fn check_is_off(edit tx: Tx, part_id: Int) {
+  position_id = tx.one<Int>(
+    "select position_id from {access.fittings()} where part_id = {part_id} and removed_at is null"
+  ) else return
+  fail refusals.conflict(
+    "still_fitted",
+    `That part is at {position} on tram {tram}, and has to be taken off first.`,
+    place_names(edit tx, position_id),
+  )
+}
+
 fn in_two_places(edit tx: Tx, part_id: Int, other_position_id: Int) -> error.Error {
   refusals.conflict(
     "part_elsewhere",

@@ -18,6 +18,7 @@ const routes: List<(Str, Str, Str?)> = [
   ("POST", "/trams/T1/releases", "supervisor"),
   ("POST", "/releases/1/cancellation", "supervisor"),
   ("POST", "/parts/A/correction", "supervisor"),
+  ("POST", "/parts/A/scrapping", "supervisor"),
   ("GET", "/reports/near-limit", "supervisor"),
   ("POST", "/parts", "mechanic"),
   ("POST", "/swaps", "mechanic"),
@@ -69,6 +70,7 @@ fn set_up_crew(name: Str) -> Customer {
   _ = depot.supervisor.post("/parts/{first}/correction", `{"reason":"a slip","limit_km":200}`)
   _ = scenes.add_motor(depot.mechanic, "{name}-spare")
   _ = depot.supervisor.post("/parts/{name}-spare/correction", `{"reason":"a slip","kind":"brake"}`)
+  _ = depot.scrap("{name}-spare")
 
   _ = depot.swapped(SwapSent { tram, on: first, at: february(1) })
   swap = SwapSent { tram, off: first, on: second, at: february(3) }
@@ -91,6 +93,7 @@ fn set_up_crew(name: Str) -> Customer {
       ([depot.supervisor, depot.mechanic], "select * from run"),
       ([depot.supervisor, depot.mechanic], "select * from settlement"),
       ([depot.mechanic, depot.dispatcher], "select * from release"),
+      ([depot.mechanic, depot.dispatcher], "select * from scrapping"),
     ],
   }
 }

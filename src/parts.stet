@@ -1,13 +1,16 @@
 // The register of numbered parts.
 import error
+import format { Flat }
 import json { Json }
 import sql { Row }
 import server/db { Page, Tx }
 import server/http { Created, SignedIn }
 import server/owned
+import server/row
 import server/row_ids { Id }
 import server/verbs { Verbs }
 import ./access { Mechanic, Parts, Supervisor }
+import ./fittings
 import ./refusals
 import ./terms { Kind, Km, Reason, Serial }
 
@@ -15,6 +18,7 @@ pub fn add_routes(edit router: http.Router<Text>) {
   router.change("POST /parts", add_part)
   router.read("GET /parts", list_parts)
   router.change("POST /parts/:serial*/correction", correct_part)
+  router.change("POST /parts/:serial*/scrapping", scrap_part)
 }
 
 // `prior_km` is what the part had run before this service followed it.
@@ -23,6 +27,25 @@ pub data Part is Json, Row { id: Id<Parts>, serial: Text, kind: Kind, limit_km: 
 pub fn find(edit tx: Tx, serial: Str) -> Part {
   tx.one<Part>("select * from {access.parts()} where upper(serial) = upper({serial})")
     else fail refusals.unknown("unknown_part", `There's no part {serial}.`, [("serial", serial)])
+}
+
+// A part as the register shows it. The last three are none unless it has been scrapped.
+pub data Entry is Json, Row {
+  part: Flat<Part>,
+  scrapped_by: Int?,
+  scrapped_at: Moment?,
+  scrap_reason: Text?,
+}
+
+fn entries() -> sql.Rows<Entry> {
+  """
+    select part.*, scrapping.scrapped_by, scrapping.scrapped_at, scrapping.scrap_reason
+    from {access.parts()} left join {access.scrappings()} on scrapping.part_id = part.id
+    """
+}
+
+pub fn entry_of(edit tx: Tx, part: Part) -> Entry {
+  row.required(tx.one<Entry>("select * from {entries()} where id = {part.id}"))
 }
 
 type LimitKm = Km where 0 < it <= 100_000_000, "must be over 0, and at most 100000000"
@@ -46,8 +69,8 @@ fn add_part(mechanic: Mechanic, edit tx: Tx, new: NewPart) -> Created<Part> {
   Created(part)
 }
 
-fn list_parts(_: SignedIn<Text>, paging: owned.Wanted<100>) -> Page<Part> {
-  db.page<Part>(access.parts(), "serial, id", paging.page())
+fn list_parts(_: SignedIn<Text>, paging: owned.Wanted<100>) -> Page<Entry> {
+  db.page<Entry>(entries(), "serial, id", paging.page())
 }
 
 // A field that's left out stays as it is.
@@ -64,7 +87,7 @@ fn correct_part(
   edit tx: Tx,
   serial: http.WithSlashes,
   correction: Correction,
-) -> Part {
+) -> Entry {
   part = find(edit tx, serial.text)
   corrected = Part {
     ..copy part,
@@ -73,7 +96,7 @@ fn correct_part(
     prior_km: correction.prior_km else part.prior_km,
   }
 
-  if corrected == part { return part }
+  if corrected == part { return entry_of(edit tx, part) }
 
   tx.execute("""
     insert into {access.part_corrections_to_record(supervisor)}
@@ -82,7 +105,28 @@ fn correct_part(
       {supervisor.id}, {Clock.now()})
     """)
   tx.save(access.parts_to_correct(supervisor), part, corrected)
-  corrected
+  entry_of(edit tx, corrected)
+}
+
+data Scrapping is Json { reason: Reason }
+
+fn scrap_part(
+  supervisor: Supervisor,
+  edit tx: Tx,
+  serial: http.WithSlashes,
+  scrapping: Scrapping,
+) -> Entry {
+  part = find(edit tx, serial.text)
+  fittings.check_is_off(edit tx, part.id.value)
+  _ = tx.execute_one<Int>("""
+    insert into {access.scrappings_to_record(supervisor)}
+      (part_id, scrapped_by, scrapped_at, scrap_reason)
+    values ({part.id}, {supervisor.id}, {Clock.now()}, {scrapping.reason})
+    on conflict do nothing returning part_id
+    """)
+    else fail error.conflict("that part is already scrapped", "already_scrapped")
+
+  entry_of(edit tx, part)
 }
 
 pub data PastCorrection is Json, Row {

@@ -170,3 +170,7 @@ pub fn Depot.correct_part(self, serial: Str, limit_km: Km?, prior_km: Km?) -> Re
   body = json.object().put("reason", "a slip").put("limit_km", limit_km).put("prior_km", prior_km)
   @supervisor.post("/parts/{serial}/correction", body.finish())
 }
+
+pub fn Depot.scrap(self, serial: Str, reason: Str = "Cracked") -> Reply {
+  @supervisor.post("/parts/{serial}/scrapping", json.object().put("reason", reason).finish())
+}

@@ -229,6 +229,9 @@ data PartShown is Json {
   kind: Kind,
   limit_km: Km,
   prior_km: Km,
+  scrapped_by: Int?,
+  scrapped_at: Moment?,
+  scrap_reason: Text?,
   total_km: Km,
   unconfirmed_km: Km,
   pending_km: Km,
@@ -251,6 +254,7 @@ fn show_part(_: SignedIn<Text>, edit tx: Tx, serial: http.WithSlashes) -> PartSh
   }
 
   part = parts.find(edit tx, serial.text)
+  entry = parts.entry_of(edit tx, part)
   history = stints(edit tx, [part.id.value], none)
   Wear { total_km, unconfirmed_km, pending_km, open_swaps } = wear(part, history)
   PartShown {
@@ -258,6 +262,9 @@ fn show_part(_: SignedIn<Text>, edit tx: Tx, serial: http.WithSlashes) -> PartSh
     kind: part.kind,
     limit_km: part.limit_km,
     prior_km: part.prior_km,
+    scrapped_by: entry.scrapped_by,
+    scrapped_at: entry.scrapped_at,
+    scrap_reason: entry.scrap_reason,
     total_km,
     unconfirmed_km,
     pending_km,
