@@ -372,6 +372,16 @@ pub Migrations is db.Schema {
     ),
     db_rules.on_delete("scrapping_is_kept", "scrapping", "false").ignorable(),
     db_rules.on_update("scrapping_is_final", "scrapping", "false").ignorable(),
+    // A release goes by the fittings that haven't ended, so it can never find a scrapped part.
+    db_rules.always(
+      "scrapped_part_stays_off",
+      "scrapping",
+      """
+        not exists (select 1 from fitting
+          where fitting.part_id = scrapping.part_id
+            and (fitting.removed_at is null or fitting.fitted_at >= scrapping.scrapped_at))
+        """,
+    ).ignorable(),
   ]
 }
 

@@ -374,3 +374,25 @@ test "a scrapping can't be changed or deleted" {
     expect broken_by(["delete from scrapping"]) == "scrapping_is_kept"
   })
 }
+
+fn add_scrapping(part_id: Int, day: Int) -> sql.Statement {
+  "insert into scrapping values ({part_id}, 4, {february(day)}, 'Cracked')"
+}
+
+test "a scrapped part is on no tram, and has no fitting that began once it was scrapped" {
+  with_server(() => {
+    _ = depot_with_two_swaps()
+    rule = "scrapped_part_stays_off"
+    expect broken_by([add_scrapping(2, 9)]) == rule
+    expect broken_by([add_scrapping(1, 1)]) == rule
+    expect broken_by([add_scrapping(1, 9)]) is none
+
+    expect broken_by([void_swap(2), "delete from fitting where swap_id = 2", end_fitting(1, none)])
+      == rule
+    fit: sql.Statement = """
+      insert into fitting (swap_id, position_id, part_id, fitted_at)
+      select id, position_id, on_part_id, happened_at from swap where position_id = 3
+      """
+    expect broken_by([add_swap(3, 6, none, 1), fit]) == rule
+  })
+}

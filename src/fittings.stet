@@ -8,8 +8,8 @@ import ./refusals
 import ./timeline { Conflict, Fitting, Swap }
 
 // Call this once in any transaction that changes these positions' swaps, or the database's rules
-// will refuse the commit. It fails with 409 if the swaps now contradict each other, or put a part
-// in two places.
+// will refuse the commit. It fails with 409 if the swaps now contradict each other, put a part in
+// two places, or put a scrapped part to use.
 pub fn rebuild(mechanic: Mechanic, edit tx: Tx, position_ids: Set<Int>, new_swap_ids: [Int]) {
   table = access.fittings_to_rebuild(mechanic)
   var missing = List<(Int, Fitting)>()
@@ -20,6 +20,9 @@ pub fn rebuild(mechanic: Mechanic, edit tx: Tx, position_ids: Set<Int>, new_swap
     tx.execute("delete from {table} where swap_id = any({stale})")
     for fitting in wanted.difference(stored) { missing.push((position_id, fitting)) }
   }
+
+  // It goes by the fittings and not the new swaps, since voiding a removal puts a part back on too.
+  check_scrapped(edit tx, missing.map(((_, fitting)) => fitting))
 
   // These wait until every stale fitting has gone, so that two parts can trade places.
   for (position_id, fitting) in missing { add(mechanic, edit tx, position_id, fitting) }
@@ -37,6 +40,34 @@ fn from_swaps(edit tx: Tx, position_id: Int, new_swap_ids: [Int]) -> List<Fittin
     from {access.swaps()} where position_id = {position_id} order by happened_at, id
     """)
   timeline.fittings(swaps) catch conflict { fail explain(edit tx, position_id, conflict) }
+}
+
+data Scrapped is Row { part_id: Int, scrapped_at: Moment }
+
+// A scrapped part can still be given a fitting that began before it was scrapped and has ended, so
+// that totals don't depend on whether a swap was entered in time.
+fn check_scrapped(edit tx: Tx, fittings: [Fitting]) {
+  for scrapped in scrapped_among(edit tx, fittings.map(fitting => fitting.part_id)) {
+    for fitting in fittings {
+      if fitting.part_id != scrapped.part_id { continue }
+      if fitting.period.removed_at is none or fitting.period.fitted_at >= scrapped.scrapped_at {
+        fail part_scrapped(edit tx, scrapped.part_id)
+      }
+    }
+  }
+}
+
+fn scrapped_among(edit tx: Tx, part_ids: [Int]) -> List<Scrapped> {
+  tx.all<Scrapped>("""
+    select part_id, scrapped_at from {access.scrappings()}
+    where part_id = any({part_ids}) order by part_id
+    """)
+}
+
+fn part_scrapped(edit tx: Tx, part_id: Int) -> error.Error {
+  refusals.conflict("part_scrapped", `Part {serial} is scrapped, and can't be on a tram.`, [
+    ("serial", serial_of(edit tx, part_id)),
+  ])
 }
 
 // The database's exclusion constraint decides whether the part is free, so that also holds against

@@ -1,6 +1,6 @@
 import json
-import server/scenarios
-import ./scenes { SwapSent, day_run, february, is_refused, new_depot, with_server }
+import server/scenarios { Reply }
+import ./scenes { Depot, SwapSent, day_run, february, is_refused, new_depot, with_server }
 
 with scenarios
 
@@ -69,5 +69,94 @@ test "a scrapping that's retried with its key gets the first reply" {
     first = sue.post("/parts/A/scrapping", `{"reason":"Cracked"}`)
     again = sue.post("/parts/A/scrapping", `{"reason":"Cracked"}`)
     expect again.status() == 200 and again.body == first.body
+  })
+}
+
+// ## Swaps
+
+fn is_scrapped(reply: Reply, serial: Str) -> Bool {
+  is_refused(reply, 409, "part_scrapped") and reply.text_at("serial") == serial
+}
+
+fn swap_count(depot: Depot) -> Int { depot.mechanic.get("/trams/T1/swaps").int_at("items.size") }
+
+test "no swap leaves a scrapped part on a tram, whatever its time or its mark" {
+  with_server(() => {
+    depot = new_depot()
+    _ = depot.scrap("A")
+    for swap in [
+      SwapSent { on: "a" },
+      SwapSent { on: "a", at: february(1) },
+      SwapSent { off: "C", on: "a", at: february(1), is_out_of_order: true },
+    ] {
+      expect is_scrapped(depot.swap_all([SwapSent { position: "rear", on: "B" }, swap]), "A")
+    }
+
+    expect swap_count(depot) == 0
+  })
+}
+
+test "no correction puts a scrapped part back on a tram" {
+  with_server(() => {
+    depot = new_depot()
+    _ = depot.swapped(SwapSent { on: "A", at: february(1) })
+    change = SwapSent { off: "A", on: "B", at: february(2) }
+    id = depot.swapped(change)
+    _ = depot.scrap("A")
+
+    expect is_scrapped(depot.correct_swaps([id], []), "A")
+    expect is_scrapped(depot.correct_swaps([id], [SwapSent { ..change, on: "A" }]), "A")
+    expect depot.mechanic.get("/trams/T1").text_at("positions.0.part.serial") == "B"
+    expect swap_count(depot) == 2
+  })
+}
+
+test "a scrapped part's past fitting can be moved or voided" {
+  with_server(() => {
+    depot = new_depot()
+    (fit, change) =
+      (SwapSent { on: "A", at: february(1) }, SwapSent { off: "A", on: "B", at: february(2) })
+    ids = [depot.swapped(fit), depot.swapped(change)]
+    _ = (depot.logged(day_run(1, 100)), depot.logged(day_run(2, 7)), depot.scrap("A"))
+
+    moved = depot.correct_swaps(ids, [
+      SwapSent { ..fit, at: february(2) },
+      SwapSent { ..change, at: february(3) },
+    ])
+    expect moved.status() == 200 and depot.total("A") == 7 and depot.total("B") == 0
+
+    new_ids = [moved.int_at("replacements.0.id"), moved.int_at("replacements.1.id")]
+    expect depot.correct_swaps(new_ids, []).status() == 200 and depot.total("A") == 0
+  })
+}
+
+test "a missing swap gives the same totals whether it's entered before a scrapping or after" {
+  with_server(() => {
+    depot = new_depot()
+    _ = depot.swapped(SwapSent { on: "B", at: february(1) })
+    _ = depot.swapped(SwapSent { off: "A", on: "C", at: february(3), is_out_of_order: true })
+    _ = (depot.logged(day_run(1, 100)), depot.logged(day_run(2, 7)))
+
+    is_late = each(false, true)
+    if is_late { expect depot.scrap("A").status() == 200 }
+    expect depot.swap(SwapSent { off: "B", on: "A", at: february(2) }).status() == 201
+    if not is_late { expect depot.scrap("A").status() == 200 }
+
+    expect depot.total("A") == 7 and depot.unconfirmed("A") == 0 and depot.total("B") == 100
+  })
+}
+
+test "a fitting that has ended is saved if it began before its part was scrapped, and not at that moment" {
+  with_server(() => {
+    depot = new_depot()
+    scrapped_at = json.decode<Moment>(depot.scrap("A").json_at("scrapped_at"))
+    scenarios.wait(1m)
+
+    removal = SwapSent { off: "A" }
+    for at in [scrapped_at, scrapped_at + 1s] {
+      expect is_scrapped(depot.swap_all([SwapSent { on: "A", at }, removal]), "A")
+    }
+
+    expect depot.swap_all([SwapSent { on: "A", at: scrapped_at - 1us }, removal]).status() == 201
   })
 }
