@@ -68,12 +68,13 @@ fn Run.overlaps(self, other: Run) -> Bool {
 
 // Swaps, runs and duties are keyed by the server's ids. A duty is kept as the run that it plans,
 // until it's cancelled, and `settles` has the one that a run names. A motor's last life is its
-// present one.
+// present one. Every hour here is in the past, so it's before any scrapping.
 type Model {
   swaps: Map<Int, Swap> = Map(),
   runs: Map<Int, Run> = Map(),
   duties: Map<Int, Run> = Map(),
   settles: Map<Int, Int> = Map(),
+  scrapped: Set<Motor> = Set(),
   lives: Map<Motor, List<Life>>,
 }
 
@@ -84,6 +85,10 @@ const last_hour = hours + 6
 fn Model.held(self, place: Place, hour: Int) -> Motor? {
   so_far = @swaps.values().filter(swap => swap.place == place and swap.hour <= hour)
   so_far.max_by(swap => swap.hour)?.on
+}
+
+fn Model.place_now(self, motor: Motor) -> Place? {
+  Place.all.first_where(place => @held(place, last_hour) == some(motor))
 }
 
 // Whether any record has the motor there as that hour begins. One that comes off was there too.
@@ -99,6 +104,8 @@ fn Model.opens_a_swap_of(self, before: Model) -> Bool {
 }
 
 fn Model.is_possible(self) -> Bool {
+  if @scrapped.any(motor => @place_now(motor) is not none) { return false }
+
   swaps = @swaps.values()
   for swap in swaps {
     if swaps.count(other => other.place == swap.place and other.hour == swap.hour) > 1 {
@@ -327,6 +334,7 @@ type Step =
   | cancel(pick: u8)
   | settle(pick: u8, run: Run?)
   | resettle(run_pick: u8, duty_pick: u8)
+  | scrap(Motor)
 
 // No row has this id. It stands for a new row until the server has said whether it's accepted.
 const unsaved = 0
@@ -408,6 +416,19 @@ fn Model.correct_part(edit self, depot: Depot, motor: Motor, limit: Int?, prior:
   if corrected != was { @lives[motor].push(corrected) }
 }
 
+fn Model.scrap(edit self, depot: Depot, motor: Motor) {
+  reply = depot.scrap(motor.serial())
+  if @place_now(motor) is some(place) {
+    expect is_refused(reply, 409, "still_fitted")
+    expect reply.text_at("tram") == place.tram and reply.text_at("position") == place.position
+  } else if @scrapped.has(motor) {
+    expect is_refused(reply, 409, "already_scrapped")
+  } else {
+    expect reply.status() == 200
+    @scrapped.add(motor)
+  }
+}
+
 fn Model.apply(edit self, depot: Depot, step: Step) {
   match step {
     :swap(swap) => @change_swaps(depot, none, swap)
@@ -432,12 +453,14 @@ fn Model.apply(edit self, depot: Depot, step: Step) {
         and not @runs.is_empty() {
       @change_runs(depot, @runs.keys()[run_pick % @runs.size], @duties[id], id)
     }
+    :scrap(motor) => @scrap(depot, motor)
   }
 }
 
 data PastLife is Json { old_limit_km: Km, old_prior_km: Km }
 
 data PartShown is Json {
+  scrapped_at: Moment?,
   total_km: Km,
   unconfirmed_km: Km,
   pending_km: Km,
@@ -448,6 +471,7 @@ data PartShown is Json {
 fn Model.expect_same(self, depot: Depot, margin: Int) {
   for motor, lives in @lives {
     shown = json.decode<PartShown>(depot.supervisor.get("/parts/{motor.serial()}").body)
+    expect (shown.scrapped_at is not none) == @scrapped.has(motor)
     expect shown.total_km.units == @total(motor)
     expect shown.unconfirmed_km.units == @unconfirmed(motor)
     expect shown.pending_km.units == @pending(motor)
@@ -607,4 +631,20 @@ test "the server agrees with the model on duties that are split, settled and can
     ],
     :half,
   )
+}
+
+// A is on T1 from 1 to 5. Once it's scrapped, this voids its removal, and gives it a late fitting
+// on T2, with that removal entered first or last.
+test "the server agrees with the model on a scrapped part's late swaps and corrections" {
+  fit = Step.replace(:second_front, 7, :a)
+  unfit = Step.swap(Swap { place: :second_front, hour: 9, off: :a, on: :b, is_out_of_order: true })
+  scrapping: List<Step> = [
+    :scrap(:a),
+    :replace(:first_front, 5, none),
+    :scrap(:a),
+    :scrap(:a),
+    :void_swap(2, none),
+  ]
+  late: List<Step> = each([fit, unfit], [unfit, fit])
+  compare(scrapping + late + [:void_swap(3, none)], :half)
 }
