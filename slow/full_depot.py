@@ -101,3 +101,7 @@ with running():
     timed(mechanic, "POST", "/swaps", {"swaps": [marked, {"tram": "T10", "position": "p0", "on": "W1"}]})
     first = timed(supervisor, "GET", "/reports/near-limit")["trams"][0]["parts"][0]
     assert first["serial"] == "W1" and first["unconfirmed_km"] == 364.5 * 200, first
+
+    timed(mechanic, "POST", "/swaps", {"swaps": [{"tram": "T10", "position": "p0", "off": "W1"}]})
+    timed(supervisor, "POST", "/parts/W1/scrapping", {"reason": "Cracked"})
+    assert timed(mechanic, "GET", "/parts")["items"][0]["scrap_reason"] == "Cracked"

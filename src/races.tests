@@ -359,3 +359,35 @@ test "when both of a duty's runs are voided at once, it's outstanding again" {
     expect first.status() == 200 and second.status() == 200 and depot.pending("A") == 600
   })
 }
+
+// ## Scrapping
+
+// T1 has no other part, so it can be released exactly if A ends up on it.
+test "when a part is scrapped as a swap or a correction puts it on, only one of them is saved" {
+  set_time_limit(120s)
+  with_server(() => {
+    depot = new_depot()
+    _ = depot.swapped(SwapSent { on: "A", at: february(1) })
+    removal = depot.swapped(SwapSent { off: "A", at: february(2) })
+
+    is_correction = each(false, true)
+    (scrapped, fitted) = race(
+      () => depot.scrap("A"),
+      () => {
+        if is_correction {
+          depot.correct_swaps([removal], [])
+        } else {
+          depot.swap(SwapSent { on: "A" })
+        }
+      },
+    )
+    if scrapped.status() == 200 {
+      expect is_refused(fitted, 409, "part_scrapped")
+        and is_refused(depot.release(), 409, "not_fit")
+    } else {
+      expect is_refused(scrapped, 409, "still_fitted") and depot.release().status() == 201
+      expect fitted.status() == if is_correction { 200 } else { 201 }
+      expect not depot.mechanic.get("/parts/A").body.contains("scrap")
+    }
+  })
+}

@@ -76,3 +76,13 @@ with running():
     for name in names:
         must(supervisor, "PUT", f"/trams/{tram}/positions/{name}", {"kind": "wheel", "is_required": False})
     assert must(supervisor, "POST", f"/trams/{tram}/releases")["empty_positions"] == names
+
+    # Once every wheel is scrapped, none goes back on, though all can still be given a past fitting.
+    for serial in serials:
+        must(supervisor, "POST", f"/parts/{serial}/scrapping", {"reason": "é" * 1000})
+    assert [part["scrap_reason"] for part in must(mechanic, "GET", "/parts")["items"]] == ["é" * 1000] * 100
+    refits = [{"tram": tram, "position": name, "on": serial} for name, serial in zip(names, serials)]
+    status, refusal = call(mechanic, "POST", "/swaps", {"swaps": refits})
+    assert status == 409 and refusal["code"] == "part_scrapped"
+    must(mechanic, "POST", "/swaps", {"swaps": fits})
+    assert must(mechanic, "GET", f"/parts/{serials[0]}")["unconfirmed_km"] == 0
