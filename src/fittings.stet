@@ -11,6 +11,15 @@ import ./timeline { Conflict, Fitting, Swap }
 // will refuse the commit. It fails with 409 if the swaps now contradict each other, put a part in
 // two places, or put a scrapped part to use.
 pub fn rebuild(mechanic: Mechanic, edit tx: Tx, position_ids: Set<Int>, new_swap_ids: [Int]) {
+  // No part that was found to be scrapped is put on record as being on a tram now.
+  claim before add(_, _, _, added) {
+    last scrapped_among(part_ids: asked) returned found
+      and asked.has(added.part_id)
+      and if added.period.removed_at is none {
+        every each in found { each.part_id != added.part_id }
+      }
+  }
+
   table = access.fittings_to_rebuild(mechanic)
   var missing = List<(Int, Fitting)>()
   for position_id in position_ids {
@@ -44,9 +53,30 @@ fn from_swaps(edit tx: Tx, position_id: Int, new_swap_ids: [Int]) -> List<Fittin
 
 data Scrapped is Row { part_id: Int, scrapped_at: Moment }
 
+spec fn are_in_the_past(fittings: [Fitting], found: [Scrapped]) -> Bool {
+  every scrapped in found {
+    every fitting in fittings {
+      if fitting.part_id == scrapped.part_id {
+        fitting.period.fitted_at < scrapped.scrapped_at and fitting.period.removed_at is not none
+      }
+    }
+  }
+}
+
 // A scrapped part can still be given a fitting that began before it was scrapped and has ended, so
 // that totals don't depend on whether a swap was entered in time.
 fn check_scrapped(edit tx: Tx, fittings: [Fitting]) {
+  claim if succeeds {
+    last scrapped_among(part_ids: asked) returned found
+      and (every fitting in fittings { asked.has(fitting.part_id) })
+      and are_in_the_past(fittings, found)
+  }
+
+  claim if fails {
+    scrapped_among failed
+      or (last scrapped_among returned found and not are_in_the_past(fittings, found))
+  }
+
   for scrapped in scrapped_among(edit tx, fittings.map(fitting => fitting.part_id)) {
     for fitting in fittings {
       if fitting.part_id != scrapped.part_id { continue }
