@@ -52,6 +52,7 @@ is `motor`, `brake` or `wheel`.
 | supervisor | `POST /trams` | `number`, `positions`, each with `name`, `kind`, `is_required?` |
 | | `PUT /trams/:number/positions/:name` | `kind`, `is_required?`. Adds a position, or changes one |
 | | `POST /parts/:serial/correction` | `reason`, `kind?`, `limit_km?`, `prior_km?` |
+| | `POST /parts/:serial/scrapping` | `reason`. This can't be undone |
 | | `POST /trams/:number/releases` | `duty?`, with `starts_at`, `ends_at`, `km`. 201, or 409 with the `obstacles` |
 | | `POST /releases/:id/cancellation` | `reason` |
 | | `GET /reports/near-limit?within_km=5000` | The trams that carry a part whose `remaining_km` less `unconfirmed_km` and `pending_km` is that much or less, least first. The default is 5,000 |
@@ -120,6 +121,16 @@ as two runs, one on each side of the swap. Distance that's run while a position 
 part. So **log two runs around a stay in the workshop,** or some of the day's distance is put down to
 the hours when the tram stood there with a part off.
 
+**Scrapping** takes a part out of use for good, as of that moment. **It can't be undone.** The reply,
+the part's page and the list of parts then show `scrapped_by`, `scrapped_at` and `scrap_reason`. Its
+serial stays taken, and its page keeps its distances, fittings and corrections.
+- A part that's on a tram gets 409 `still_fitted`, with its `tram` and `position`, so have a mechanic
+  take it off first. One that's already scrapped gets 409 `already_scrapped`.
+- A swap that puts a scrapped part on a tram gets 409 `part_scrapped`, with its `serial`, and nothing
+  in that request is saved. So does a correction that would leave it on one, as by voiding its removal.
+- Its past can still be entered late or corrected, so that totals stay right. A swap that put it on
+  before it was scrapped is saved if a later swap at that position is on record, or in the same request.
+
 **Mistakes.** A correction voids swaps or a run, and adds what replaces them in the same step. What's
 void stays in the lists, with who voided it and why.
 
@@ -152,6 +163,10 @@ doesn't count a missing run that had no duty, or a missing swap that no other sw
   was filled beforehand and has never been left empty.
 - **Fittings.** From a position's swaps, each part's fitting lasts until the next swap, and no two
   overlap. Storing them isn't proved, but the database checks it.
+- **Scrapped parts.** When swaps are entered or corrected, a part that was found to be scrapped is
+  never given a fitting that hasn't ended. That check passes exactly the fittings that began before
+  the scrapping and have ended. A release doesn't look for scrapped parts itself, and relies on the
+  database's rule below.
 - **The near-limit report** makes a release's inspection of every tram that was read. It lists each
   part that's within the margin, counting its unconfirmed and pending distance, under its own tram,
   and no other. Its order is only tested.
@@ -162,7 +177,7 @@ doesn't count a missing run that had no duty, or a missing swap that no other sw
 
 ### Checked by the compiler
 A statement can only write swaps or fittings with a mechanic in hand, runs and what they settle with a
-dispatcher, and releases and cancellations with a supervisor. None can truncate a table.
+dispatcher, and releases, cancellations and scrappings with a supervisor. None can truncate a table.
 
 ### Checked by the database, at every commit
 These hold whichever route writes, and src/database.stet has them.
@@ -178,22 +193,26 @@ These hold whichever route writes, and src/database.stet has them.
 - No release is deleted, and its only change is to be cancelled, once, with who did that and why.
 - A run only names duties of its own tram's that it overlaps, and those stay on record. A duty is
   never both settled and cancelled. The table of outstanding duties has just those that are neither.
+- A scrapped part is on no tram, and has no fitting that began once it was scrapped. A scrapping is
+  never changed or deleted.
 
 ### Only tested
 - All of the SQL: finding a tram, its positions and its parts, adding up runs, finding its
-  outstanding duties and the runs in them, and what each write saves. So it's only tested that a total
-  doesn't depend on the order of entry, and that the reports and a release are given the same distances.
+  outstanding duties and the runs in them, finding the scrapped parts, and what each write saves. So
+  it's only tested that a total doesn't depend on the order of entry, and that the reports and a
+  release are given the same distances.
 - Finding the open swaps and how far back each goes, listing them as `open_swaps`, and that a saved
   swap never becomes open.
 - That a correction saves the right replacement, caller and reason; the other refusals; which role
   each route asks for; and retries.
 - Races, including that supervisors who submit together can't promise a part's life twice. Swaps,
-  runs, corrections, releases and cancellations race in simulation, and through two real copies.
+  runs, corrections, releases, cancellations and scrappings race in simulation, and through two real
+  copies.
 
 The server is compared with a plain model, over generated late entries and corrections of swaps, runs
-and parts, and over duties that are settled and cancelled. That covers totals, open swaps, pending
-distance, releases and both reports. The queries that find runs are also tried at each boundary, and
-each of the database's rules is sent writes that break it.
+and parts, over duties that are settled and cancelled, and over parts that are scrapped. That covers
+totals, open swaps, pending distance, releases and both reports. The queries that find runs are also
+tried at each boundary, and each of the database's rules is sent writes that break it.
 
 slow/full_depot.py times 200 trams and 4,000 parts with ten years of history, a settled duty for every
 run and three outstanding for each tram. There, on four cores, a release took about 20 ms and each
