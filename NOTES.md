@@ -4,6 +4,8 @@
 - Should a late swap be able to put a part on a tram at a time before it was scrapped? The ticket
   refuses any swap that puts a scrapped part on, but then rule 4 would break, for that part and for
   the one that it replaced. For now such a swap is saved, provided that a later one takes it off.
+  That may be after the scrapping, if the part was really still on the tram. Any release in between
+  stays on record, since it went by the records as they were.
 
 ## What must always hold
 1. A tram is never released while a fitted part's total, unconfirmed and pending distance, with the
@@ -57,7 +59,7 @@
   another at the same time.
 - A part can't be fitted or taken off while the records have it elsewhere, even by a swap that's out
   of order. Its removal from there has to be entered first, or in the same request.
-- A scrapped part's fitting has to begin before the moment of its scrapping, but may end after it.
+- A swap at the very moment that its part was scrapped counts as after it.
 - A scrapped part's kind, limit and prior distance can be corrected like any other's.
 - A run or a duty lasts at most 25 hours, covers at most 5,000 km, and may cross midnight.
 - Serials, tram numbers and positions' names ignore case, and can't be changed. They have up to 64
