@@ -136,48 +136,49 @@ void stays in the lists, with who voided it and why.
 
 ## What's proved, and what isn't
 ### Proved
-A proof can't see what a statement does. So these hold for any rows that the database returns, and
-that it returns the right ones is only tested. They also go by what has been entered: a release
-doesn't count a missing run that had no duty, or a missing swap that no other swap reveals.
-- **Releases.** On any route, a release is only saved if the same transaction has inspected that
-  tram with the release's duty, and found no required position empty, and every part's total,
-  unconfirmed and pending distance together under its limit. It's saved with the names of just the
-  positions that were found empty. Such a tram is released, unless the request is invalid, its duty
-  overlaps another or a statement fails. Any other gets 409, whose `obstacles` have each expired,
-  unconfirmed and insufficient part and each empty required position, and no others. Its `error` has
-  each of those serials too.
-- **Inspections.** Each position that was read is shown under its own tram, with the part that was
-  found there, and that part's limit and its three distances. `GET /trams/:number` gives the verdict
-  and obstacles that a release with no duty would.
-- **Totals.** A total is the part's prior distance, plus what it earned in each of its own fittings.
-  Its unconfirmed distance is what it would have earned in the periods that were found before its
-  open swaps. Each of those earns its share of every run of its tram's, provided that the database
-  gives the sum of the runs that start within it, and the runs that it begins or ends in.
-- **Pending distance.** Each moment of a duty is either in a run that was found for it or pending,
-  and never both. A part's `pending_km` is its share of that pending time, in each of its stays, for
-  the outstanding duties that were read and the one that's being judged. Until a run overlaps a duty,
-  that's exactly what the part would earn from the planned run. None of it is in a total.
-- **Shares.** A part's share of a run is within a meter of its share of the time. It's nothing if
-  the part wasn't there, and the whole run if it was there throughout. However many swaps a position
-  has, its parts never earn more than the run between them, and they earn all of it if the position
-  was filled beforehand and has never been left empty.
-- **Fittings.** From a position's swaps, each part's fitting lasts until the next swap, and no two
-  overlap. Storing them isn't proved, but the database checks it.
-- **Scrapped parts.** When swaps are entered or corrected, a part that was found to be scrapped is
-  never given a fitting that hasn't ended. That check passes exactly the fittings that began before
-  the scrapping and have ended. A release doesn't look for scrapped parts itself, and relies on the
-  database's rule below.
-- **The near-limit report** makes a release's inspection of every tram that was read. It lists each
-  part that's within the margin, counting its unconfirmed and pending distance, under its own tram,
-  and no other. Its order is only tested.
-- **The board** has each duty that was read, with the verdict and obstacles from that inspection of
-  its tram. Its order and `is_overdue` are only tested.
+These rules are proved for the records as they were read. Reading the right records and saving the
+results is done in SQL, which is only tested. The rules also go by what has been entered. Of the
+distance that hasn't been logged, a release only counts its own duty and the outstanding ones, and it
+can't count a missing swap that no other swap reveals.
+- **Releases.** A tram is only released if no required position is empty, and every fitted part's
+  total, unconfirmed and pending distance, with the new duty, add up to less than its limit. That's
+  checked in the transaction that saves the release, on any route. The release keeps the names of
+  exactly the positions that were empty.
+- **Refusals.** A tram that fails that check gets 409. Its `obstacles` have exactly the expired,
+  unconfirmed and insufficient parts and the empty required positions, and its `error` names each of
+  those parts. A tram that passes is released. A request can still fail because it's invalid, its
+  duty overlaps another, the database fails or it runs out of time. Reading the duty from the request,
+  and deciding whether it overlaps another, are only tested.
+- **A tram's page** shows each of its positions, with the part that's there, its limit and its three
+  distances. It gives the verdict and obstacles that a release with no duty would.
+- **Totals.** A part's total is its prior distance, plus its share of its trams' runs during each of its
+  fittings. Its unconfirmed distance is its share of the runs in the periods before its open swaps.
+  Finding those periods, and adding up the whole runs in a fitting or a period, are only tested.
+- **Shares.** A run is split by time, to within a meter. A part gets none of it if it wasn't there, and
+  all of it if it was there throughout. Together, the parts at one position never add more than the
+  run's distance to their totals. They add all of it if the position was filled before the run and has
+  never been left empty.
+- **Pending distance.** While a duty is outstanding, each moment of it is either covered by a run or
+  pending, and never both. A part's `pending_km` is its share of the pending time, during its fittings
+  and the periods before its open swaps. Until a run overlaps the duty, that's exactly its share of the
+  planned run. None of it is in a total.
+- **Fittings.** A part that a swap puts on is fitted until that position's next swap, so a position
+  never holds two parts. That a serial is never in two positions isn't proved, but the database checks it.
+- **Scrapped parts.** No swap or correction can put a scrapped part on a tram and leave it there. A late
+  entry can still show it on one in the past, even for a time after it was scrapped. That no tram is
+  released with a scrapped part isn't proved: a release doesn't look for them, and relies on the
+  database's rule below to keep them off trams.
+- **The near-limit report** inspects every tram as a release does. It lists exactly the fitted parts that
+  are within the margin, counting their unconfirmed and pending distance, each under its own tram. Its
+  order is only tested.
+- **The duty board** has each outstanding duty, with the verdict and obstacles that its tram's page would
+  give. Its order and `is_overdue` are only tested.
 - **Roles.** A route that asks for a mechanic, a dispatcher, a supervisor or the admin lets no other
-  role in. Finding a token's role is only tested.
+  role in. Which role each route asks for, and finding a token's role, are only tested.
 
 ### Checked by the compiler
-A statement can only write swaps or fittings with a mechanic in hand, runs and what they settle with a
-dispatcher, and releases, cancellations and scrappings with a supervisor. None can truncate a table.
+Code can only write swaps or fittings for a caller who's a mechanic, runs and what they settle for a
+dispatcher, and releases, cancellations and scrappings for a supervisor. None can truncate a table.
 
 ### Checked by the database, at every commit
 These hold whichever route writes, and src/database.stet has them.
@@ -193,8 +194,8 @@ These hold whichever route writes, and src/database.stet has them.
 - No release is deleted, and its only change is to be cancelled, once, with who did that and why.
 - A run only names duties of its own tram's that it overlaps, and those stay on record. A duty is
   never both settled and cancelled. The table of outstanding duties has just those that are neither.
-- A scrapped part is on no tram, and has no fitting that began once it was scrapped. A scrapping is
-  never changed or deleted.
+- A scrapped part is on no tram now, and has no fitting that began once it was scrapped. A scrapping
+  is never changed or deleted.
 
 ### Only tested
 - All of the SQL: finding a tram, its positions and its parts, adding up runs, finding its
@@ -203,8 +204,8 @@ These hold whichever route writes, and src/database.stet has them.
   release are given the same distances.
 - Finding the open swaps and how far back each goes, listing them as `open_swaps`, and that a saved
   swap never becomes open.
-- That a correction saves the right replacement, caller and reason; the other refusals; which role
-  each route asks for; and retries.
+- That a correction saves the right replacement, caller and reason; the other refusals; and
+  retries.
 - Races, including that supervisors who submit together can't promise a part's life twice. Swaps,
   runs, corrections, releases, cancellations and scrappings race in simulation, and through two real
   copies.
