@@ -42,3 +42,51 @@ Each was seen, and follows from README.md or NOTES.md. The worst come first.
    a time, the slowest took 0.3 s with the duties settled, 1.6 s after a year without `settles`, and 11 s
    after five. After ten it took 24 s, and one fit tram of 140 got 500 for its CPU limit (14 of 200 got
    500 or 503 under `stet run`). Those histories were loaded by SQL.
+
+## 2027-01-07, of e4e2d12
+**One small bug.** This review looked where the one above didn't.
+
+### Bugs
+1. **A swap that's stamped with the current time is often refused as being in the future.**
+   - Input: tram T1 has an empty wheel position, `left`, and W1 is a spare wheel. A client on the
+     server's machine reads the clock to the microsecond, as Python's
+     `datetime.now(timezone.utc).isoformat()` does, and at once sends `POST /swaps` with
+     `{"swaps":[{"tram":"T1","position":"left","on":"W1","at":"2027-01-07T09:37:35.829135+00:00"}]}`.
+   - Right answer: 201. That time was read from the server's own clock before the request was sent, so
+     it's past. README.md takes any RFC 3339 time, and NOTES.md only rules out a swap in the future.
+   - What it did: 84 of 200 such swaps got 400 `in_the_future`, and 130 of 200 on a connection that was
+     kept open. Each of the 84 got 201 when it was sent again unchanged. With times cut to the
+     millisecond, all 200 were saved, and so were 200 runs whose `ended_at` was stamped to the microsecond.
+   - No wrong record is saved, and it was only tried with a client on the same machine.
+
+### What was tried
+- Cutting the database's connections 1,715 times, often just after a commit, during 1,600 writes that
+  were retried with keys. None was lost or doubled, and every total was right.
+- Upgrading data from three earlier versions (64c227e, daec6bf and 35aeb7c), with the old copy still
+  running. It couldn't fit a scrapped part. Three copies starting together, and a dump and restore.
+- A database with another time zone, date style and interval style, and 25-hour runs as the clocks change.
+- A depot of 100 trams built through the API alone, and run for 25 days by 16 callers. None failed.
+- The ten-year depot with 50,000 scrapped parts: swaps, releases and reports were as fast as with none.
+  Paging through its parts, 1,000 swaps at one position, and batches of 200 among other callers' writes.
+  With two years of unsettled duties, the near-limit report took 1 s and the board 2.2 s.
+- Misspelled, repeated and null fields, serials such as `A/scrapping`, other lists' cursors, a revoked
+  token, one key from two callers or eight times at once, and README.md's example.
+
+### For the owner to decide
+Each was seen. The worst come first.
+
+1. **A tram that comes in early can't be given another duty in the hours that are left.** Release it for
+   06:00 to 22:00, and log a run from 06:00 to 10:00 that settles that. After a repair, a duty from 14:00
+   to 22:00 gets `duty_overlaps`, and cancelling the first gets `not_outstanding`. A release with no duty
+   is granted, but the afternoon's distance isn't checked. Should settling free the unused hours?
+2. **A run that's dated before its tram's parts went on counts for none of them, with no warning.** A wheel
+   with 1,000 km of life went on on 2026-01-02. A run of 1,000 km on 2027-01-01, mistyped as 2026-01-01,
+   gets 201, and the tram is released.
+3. **A misspelled margin is ignored.** `/reports/near-limit?within=20000` uses 5,000 km, and so leaves out
+   a part with 10,000 km left. The reply doesn't say which margin it used. Likewise,
+   `POST /trams/T1/releases?km=2000` is taken as a release with no duty. In a body, such a slip gets 400.
+4. **A release that was granted can look refused.** If its reply is lost, a retry gets 409 `duty_overlaps`,
+   as 67 of 320 did while connections were cut. That doesn't name the release, whose id the dispatcher
+   needs. NOTES.md says that a release ignores its key, but README.md says that a key makes a retry safe.
+5. **A mistyped position is added for good.** `PUT /trams/T4/positions/aa`, meant for `a`, gets the same 200
+   as a change would. The tram is then refused until `aa` is marked as not required, and it can't be deleted.
