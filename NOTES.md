@@ -1,11 +1,7 @@
 # Notes
 
 ## Open questions
-- Should a late swap be able to put a part on a tram at a time before it was scrapped? The ticket
-  refuses any swap that puts a scrapped part on, but then rule 4 would break, for that part and for
-  the one that it replaced. For now such a swap is saved, provided that a later one takes it off.
-  That may be after the scrapping, if the part was really still on the tram. Any release in between
-  stays on record, since it went by the records as they were.
+None.
 
 ## What must always hold
 1. A tram is never released while a fitted part's total, unconfirmed and pending distance, with the
@@ -60,6 +56,8 @@
 - A part can't be fitted or taken off while the records have it elsewhere, even by a swap that's out
   of order. Its removal from there has to be entered first, or in the same request.
 - A swap at the very moment that its part was scrapped counts as after it.
+- A late swap that put a part on before it was scrapped is saved if a later swap takes it off, even
+  after the scrapping. Releases in between stay on record.
 - A scrapped part's kind, limit and prior distance can be corrected like any other's.
 - A run or a duty lasts at most 25 hours, covers at most 5,000 km, and may cross midnight.
 - Serials, tram numbers and positions' names ignore case, and can't be changed. They have up to 64
