@@ -60,6 +60,18 @@ test "a tram's duties may touch but not overlap, and that's judged before its fi
   })
 }
 
+test "a duty that's dated before the parts went on, or on a day that's logged, is refused" {
+  with_server(() => {
+    depot = new_depot()
+    _ = depot.swapped(SwapSent { on: "A", at: february(2) })
+    _ = depot.logged(day_run(3, 990))
+    expect is_refused(depot.release_for(day_duty(4, 160)), 409, "not_fit")
+
+    expect is_refused(depot.release_for(day_duty(each(1, 3), 160)), 409, "duty_too_early")
+    expect depot.mechanic.get("/trams/T1/releases").json_at("items") == "[]"
+  })
+}
+
 test "when a tram is released twice at once for the same hours, one is saved" {
   with_server(() => {
     depot = new_depot()
