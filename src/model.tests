@@ -142,6 +142,20 @@ fn Model.pending_in(self, tram: Str, hour: Int) -> Int {
   planned.filter(duty => duty.is_during(tram, hour)).sum(duty => duty.meters_in(hour))
 }
 
+// Whether the duty has an hour with no run, from which on all of its tram's parts stay where they
+// are.
+fn Model.can_check(self, duty: Run) -> Bool {
+  tram = duty.place.tram
+  filled = Place.all.filter(place => place.tram == tram and @held(place, last_hour) is not none)
+  for hour in duty.start..duty.start + duty.length {
+    is_run = @runs.any((_, run) => run.is_during(tram, hour))
+    is_too_soon = @swaps.any((_, swap) => filled.has(swap.place) and swap.hour > hour)
+    if not is_run and not is_too_soon { return true }
+  }
+
+  false
+}
+
 fn Model.total(self, motor: Motor) -> Int {
   @life(motor).prior + @while_fitted(motor, (tram, hour) => @meters_in(tram, hour))
 }
@@ -390,6 +404,11 @@ fn Model.release(edit self, depot: Depot, duty: Run) {
     return
   }
 
+  if not @can_check(duty) {
+    expect is_refused(reply, 409, "duty_too_early")
+    return
+  }
+
   var next = copy self
   next.duties[unsaved] = duty
   next.expect_verdict(reply, duty.place.tram)
@@ -631,6 +650,35 @@ test "the server agrees with the model on duties that are split, settled and can
     ],
     :half,
   )
+}
+
+// T1 is out from 2 to 6 and from 6 to 7, and its run from 8 to 10 is void. Its front is filled
+// at 1. Its rear is left empty, or filled before, in or after those runs, or filled and then
+// emptied.
+test "the server agrees with the model on which duties are too early" {
+  set_time_limit(120s)
+  rear: List<Step> = each(
+    [],
+    [:replace(:first_rear, 0, :b)],
+    [:replace(:first_rear, 4, :b)],
+    [:replace(:first_rear, 9, :b)],
+    [:replace(:first_rear, 9, :b), :replace(:first_rear, 11, none)],
+  )
+  runs: List<Step> = [
+    :cancel(0),
+    :correct_part(:a, :double, none),
+    :void_run(0, Run { place: :first_front, start: 2, length: 4, speed: :slow }),
+    :log(Run { place: :first_front, start: 6, length: 1, speed: :slow }),
+    :log(Run { place: :first_front, start: 8, length: 2, speed: :slow }),
+    :void_run(4, none),
+  ]
+  var duties = List<Step>()
+  for (start, length) in [(0, 1), (0, 2), (2, 5), (3, 5), (8, 1), (8, 2)] {
+    duties.push(:release(Run { place: :first_front, start, length, speed: :slow }))
+    duties.push(:cancel(0))
+  }
+
+  compare(runs + rear + duties, :half)
 }
 
 // A is on T1 from 1 to 5. Once it's scrapped, this voids its removal, and gives it a late fitting
