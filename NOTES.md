@@ -26,6 +26,7 @@ None.
     together. A part that's on a tram can't be scrapped, and no swap or correction leaves a scrapped
     part on one.
 15. Scrapping is never undone, and the part's serial stays taken.
+16. A granted duty has some time that's pending for every part then on the tram.
 
 ## Other rules
 - A part has used up its life when its total reaches its limit, and not only when it passes it.
@@ -36,6 +37,7 @@ None.
 - A release's body may be empty. Any other has to be a JSON object with no field but `duty`, so that
   a misspelled duty isn't taken for none.
 - Only the parts that are fitted now can block a release, even if its duty is in the past.
+- A part that was taken off and put back went on at the later swap, so a duty before that is too early.
 - A late entry, a correction or a cancellation counts at once, in the reports too.
 - Where a part's fitting and its unconfirmed period overlap on one tram, a duty in that time is
   pending twice, since that's what its run would add.

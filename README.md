@@ -97,14 +97,19 @@ the positions that were empty then, in the tram's order. A release from before t
 the field out.
 
 **Duties.** A release's `duty` is the work that it's for, and has a run's limits on length and
-distance. It may be past or future. One that overlaps an uncancelled duty of that tram's gets 409
-`duty_overlaps`. **A release with no duty reserves nothing.** A duty is *outstanding* unless it's
-settled or cancelled:
+distance. It may be past or future. **A release with no duty reserves nothing.** A duty is
+*outstanding* unless it's settled or cancelled:
 - It's settled while any run that isn't void has its release's id in `settles`. The duty has to be
   that tram's, uncancelled, and overlap the run, or the run gets 409 `wrong_release`. If a day is
   logged as several runs, **name the duty in the last,** since none of it is pending once it's settled.
 - A supervisor may cancel it while it's outstanding, and otherwise gets 409 `not_outstanding`. The
   release stays in the list, with `cancelled_by`, `cancelled_at` and `cancel_reason`.
+
+A new duty is judged in this order, and then for fitness. If it's refused, nothing is saved.
+1. It gets 409 `duty_overlaps` if it overlaps an uncancelled duty of that tram's.
+2. It gets 409 `duty_too_early` unless it has some time that's after every part now on the tram went
+   on, and that none of the tram's runs covers. Void runs don't count. Saved duties aren't judged
+   again. **Other wrong dates can't be caught,** and a duty is only checked as far as it's pending.
 
 **Pending distance.** An outstanding duty's distance is spread evenly over its time, and the hours that
 its tram's runs cover are left out. A part's `pending_km` is its share of the rest, on every tram,
@@ -147,8 +152,10 @@ can't count a missing swap that no other swap reveals.
 - **Refusals.** A tram that fails that check gets 409. Its `obstacles` have exactly the expired,
   unconfirmed and insufficient parts and the empty required positions, and its `error` names each of
   those parts. A tram that passes is released. A request can still fail because it's invalid, its
-  duty overlaps another, the database fails or it runs out of time. Reading the duty from the request,
-  and deciding whether it overlaps another, are only tested.
+  duty overlaps another or is too early, the database fails or it runs out of time. Reading the duty
+  from the request, and deciding whether it overlaps another, are only tested.
+- **A duty's date.** A duty is only saved if it has a moment that no run covers, by which every part on
+  the tram had gone on. One that has such a moment isn't refused as too early.
 - **A tram's page** shows each of its positions, with the part that's there, its limit and its three
   distances. It gives the verdict and obstacles that a release with no duty would.
 - **Totals.** A part's total is its prior distance, plus its share of its trams' runs during each of its

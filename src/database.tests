@@ -251,7 +251,8 @@ test "a correction has to hold the part's old kind and prior distance too" {
 // has no duty. Run 1 is T1's, on the 2nd, and settles nothing.
 fn depot_with_duties() -> Depot {
   depot = new_depot()
-  _ = depot.swap_all([SwapSent { on: "A" }, SwapSent { tram: "T2", on: "B" }])
+  _ = depot.swapped(SwapSent { on: "A", at: february(1) })
+  _ = depot.swapped(SwapSent { tram: "T2", on: "B", at: february(1) })
   for (day, tram) in [(2, "T1"), (3, "T1"), (2, "T2")] {
     _ = depot.released_for(day_duty(day, 10), tram)
   }

@@ -13,6 +13,8 @@ import ./trams { Tram }
 pub data Duty is Json, Row { starts_at: Moment, ends_at: Moment, km: RunKm }
   where mileage.fits_in_a_day(starts_at, ends_at), "has to end after it starts, and within 25 hours"
 
+fn Duty.planned(self) -> Run { Run { started_at: @starts_at, ended_at: @ends_at, km: @km } }
+
 // Fails with 409 if the tram has an uncancelled duty in those hours. Its duties don't overlap, so
 // only the last to start before this one ends can reach it.
 pub fn check_is_free(edit tx: Tx, tram: Tram, duty: Duty) {
@@ -25,6 +27,68 @@ pub fn check_is_free(edit tx: Tx, tram: Tram, duty: Duty) {
 
 pub fn overlap() -> error.Error {
   error.conflict("the tram already has a duty in those hours", "duty_overlaps")
+}
+
+// Whether some moment of the duty is in none of these runs, and before none of these fittings. That
+// moment is pending for each of their parts.
+spec fn reaches_every_part(duty: Duty, fitting_times: [Moment], runs: [Run]) -> Bool {
+  any moment: Moment {
+    duty.starts_at <= moment < duty.ends_at
+      and (every fitted_at in fitting_times { fitted_at <= moment })
+      and not any run in runs { run.started_at <= moment < run.ended_at }
+  }
+}
+
+// A duty's distance is only checked as far as it's pending. So this fails with 409 unless some of
+// its time would be pending for all of the parts that are on the tram now.
+pub fn check_is_not_too_early(edit tx: Tx, tram: Tram, duty: Duty) {
+  claim if succeeds {
+    last fitting_times(tram: tram) returned times
+      and last runs_during(bookings: asked) returned found
+      and asked == [Booking { tram_id: tram.id.value, duty }]
+      and reaches_every_part(duty, times, found.map(each => each.run))
+  }
+
+  claim if fails {
+    fitting_times failed
+      or runs_during failed
+      or (last fitting_times returned times
+        and last runs_during returned found
+        and not reaches_every_part(duty, times, found.map(each => each.run)))
+  }
+
+  times = fitting_times(edit tx, tram)
+  found = runs_during(edit tx, [Booking { tram_id: tram.id.value, duty }])
+  if not has_gap_after(duty, times, found.map(each => each.run)) {
+    fail error.conflict(
+      "all of the duty is before a part went on the tram, or in hours that are already logged",
+      "duty_too_early",
+    )
+  }
+}
+
+fn has_gap_after(duty: Duty, times: [Moment], runs: [Run]) -> Bool {
+  claim result == reaches_every_part(duty, times, runs)
+
+  gaps = pending.gaps(duty.planned(), runs)
+  for gap in gaps {
+    last_moment = gap.until - 1us
+    if times.all(time => time <= last_moment) {
+      prove gap.from <= last_moment < gap.until
+      return true
+    }
+  }
+
+  false
+}
+
+// When each part that's on the tram now went on.
+fn fitting_times(edit tx: Tx, tram: Tram) -> List<Moment> {
+  tx.all<Moment>("""
+    select fitting.fitted_at
+    from {access.fittings()} join {access.positions()} on position.id = fitting.position_id
+    where position.tram_id = {tram.id} and fitting.removed_at is null
+    """)
 }
 
 data Settlement is Row { run_id: Int, release_id: Int, tram_id: Int }
@@ -118,7 +182,7 @@ fn make_plans(bookings: [Booking], found: [Covering]) -> List<Plan> {
   by_booking = found.group_by(each => each.booking)
   List.filled_by(bookings.size, i => {
     Booking { tram_id, duty } = bookings[i]
-    planned = Run { started_at: duty.starts_at, ended_at: duty.ends_at, km: duty.km }
+    planned = duty.planned()
     runs = (by_booking.get(i) else []).map(each => each.run)
     Plan { tram_id, duty: planned, gaps: pending.gaps(planned, runs) }
   })

@@ -46,7 +46,8 @@ test "a duty has a run's limits, but may be in the future" {
 test "a tram's duties may touch but not overlap, and that's judged before its fitness" {
   with_server(() => {
     depot = new_depot()
-    _ = depot.swap_all([SwapSent { on: "A" }, SwapSent { tram: "T2", on: "B" }])
+    _ = depot.swapped(SwapSent { on: "A", at: february(1) })
+    _ = depot.swapped(SwapSent { tram: "T2", on: "B", at: february(1) })
     for duty in [day_duty(2, 10), hours(22, 24), hours(5, 6)] { _ = depot.released_for(duty) }
     _ = depot.released_for(day_duty(2, 10), "T2")
 
@@ -72,10 +73,38 @@ test "a duty that's dated before the parts went on, or on a day that's logged, i
   })
 }
 
+test "a microsecond is time enough, and that's judged after overlaps and before fitness" {
+  with_server(() => {
+    depot = new_depot()
+    _ = depot.logged(day_run(2, 10))
+    expect is_refused(depot.release_for(hours(6, 22)), 409, "duty_too_early")
+    expect is_refused(depot.release_for(hours(0, 1)), 409, "not_fit")
+
+    _ = depot.swapped(SwapSent { on: "A", at: february(2, 1) })
+    for duty in [hours(0, 1), hours(6, 22)] {
+      expect is_refused(depot.release_for(duty), 409, "duty_too_early")
+      expect depot.release_for(DutySent { ..duty, ends_at: duty.ends_at + 1us }).status() == 201
+      expect is_refused(depot.release_for(duty), 409, "duty_overlaps")
+    }
+  })
+}
+
+test "a saved duty stands when a later entry makes it too early" {
+  with_server(() => {
+    depot = new_depot()
+    first = depot.swapped(SwapSent { on: "A", at: february(1) })
+    id = depot.released_for(hours(6, 22))
+    expect depot.correct_swaps([first], [SwapSent { on: "A", at: february(3) }]).status() == 200
+    expect depot.swap(SwapSent { position: "rear", on: "B" }).status() == 201
+    expect depot.log(day_run(2, 10)).status() == 201
+    expect depot.mechanic.get("/reports/duties").int_at("duties.0.release") == id
+  })
+}
+
 test "when a tram is released twice at once for the same hours, one is saved" {
   with_server(() => {
     depot = new_depot()
-    _ = depot.swapped(SwapSent { on: "A" })
+    _ = depot.swapped(SwapSent { on: "A", at: february(1) })
     replies = simulate(only: [], () => tasks.map_index(2, i => depot.release_for(hours(6 + i, 22))))
     expect replies.count(reply => reply.status() == 201) == 1
     expect replies.count(reply => is_refused(reply, 409, "duty_overlaps")) == 1
@@ -104,7 +133,8 @@ test "a run shows the duties that it settles, each once, even when it's void" {
 test "a run only settles its own tram's duties that it overlaps, or nothing is saved" {
   with_server(() => {
     depot = new_depot()
-    _ = depot.swap_all([SwapSent { on: "A" }, SwapSent { tram: "T2", on: "B" }])
+    _ = depot.swapped(SwapSent { on: "A", at: february(1) })
+    _ = depot.swapped(SwapSent { tram: "T2", on: "B", at: february(1) })
     own = depot.released_for(hours(6, 22))
     wrong_ids = [
       depot.released_for(hours(5, 6)),
@@ -129,7 +159,7 @@ test "a run only settles its own tram's duties that it overlaps, or nothing is s
 test "a cancelled duty stays in the list, frees its hours, and can't be settled" {
   with_server(() => {
     depot = new_depot()
-    _ = depot.swapped(SwapSent { on: "A" })
+    _ = depot.swapped(SwapSent { on: "A", at: february(1) })
     released = depot.release_for(hours(6, 22))
     id = released.int_at("id")
     expect depot.supervisor.post("/releases/{id}/cancellation", `{"reason":" "}`).status() == 400
@@ -149,7 +179,7 @@ test "a cancelled duty stays in the list, frees its hours, and can't be settled"
 test "a duty can only be cancelled while no run that counts settles it, and only once" {
   with_server(() => {
     depot = new_depot()
-    _ = depot.swapped(SwapSent { on: "A" })
+    _ = depot.swapped(SwapSent { on: "A", at: february(1) })
     expect is_refused(depot.cancel(999), 404, "unknown_release")
     expect is_refused(depot.cancel(depot.release().int_at("id")), 409, "not_outstanding")
 
@@ -172,7 +202,7 @@ test "a duty can only be cancelled while no run that counts settles it, and only
 test "a cancellation that's repeated under its key gets the first reply" {
   with_server(() => {
     depot = new_depot()
-    _ = depot.swapped(SwapSent { on: "A" })
+    _ = depot.swapped(SwapSent { on: "A", at: february(1) })
     path = "/releases/{depot.released_for(hours(6, 22))}/cancellation"
     sue = depot.supervisor.with_header("idempotency-key", "once")
     (first, second) = (sue.post(path, `{"reason":"snow"}`), sue.post(path, `{"reason":"snow"}`))

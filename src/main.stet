@@ -11,6 +11,7 @@ import server/http
 import ./access
 import ./accounts
 import ./database
+import ./duties
 import ./fitness
 import ./reports
 import ./releases
@@ -35,6 +36,13 @@ claim before releases.save(_, _, released, duty, _) inside db.change {
 claim before releases.save(_, _, released, _, names) inside db.change {
   last inspection.mounts(tram: released) returned mounts
     and releases.are_all_empty_in(names, mounts)
+}
+
+// Its duty, if it has one, has some time that's pending for every part on the tram.
+claim before releases.save(_, _, released, duty, _) inside db.change {
+  if duty is some(wanted) {
+    duties.check_is_not_too_early(tram: released, duty: wanted) returned _
+  }
 }
 
 fn add_routes(edit router: http.Router<Text>) {

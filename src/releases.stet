@@ -90,13 +90,17 @@ fn release(
     duty_in failed
       or trams.find failed
       or duties.check_is_free failed
+      or duties.check_is_not_too_early failed
       or inspection.mounts failed
       or save failed
   }
 
   duty = duty_in(body, new)
   tram = trams.find(edit tx, number)
-  if duty is some(wanted) { duties.check_is_free(edit tx, tram, wanted) }
+  if duty is some(wanted) {
+    duties.check_is_free(edit tx, tram, wanted)
+    duties.check_is_not_too_early(edit tx, tram, wanted)
+  }
 
   mounts = inspection.mounts(edit tx, tram, duty)
   obstacles = fitness.obstacles(mounts)

@@ -84,7 +84,8 @@ test "the board has the outstanding duties, by their start and then by release" 
     depot = new_depot()
     expect board(depot).is_empty()
 
-    _ = depot.swap_all([SwapSent { on: "A" }, SwapSent { tram: "T2", on: "B" }])
+    _ = depot.swapped(SwapSent { on: "A", at: february(1) })
+    _ = depot.swapped(SwapSent { tram: "T2", on: "B", at: february(1) })
     ids = [(3, "T2"), (3, "T1"), (2, "T1"), (4, "T1"), (5, "T1")].map(
       ((day, tram)) => depot.released_for(day_duty(day, 10), tram)
     )

@@ -46,7 +46,13 @@ with running():
     # One run settles a duty for every five minutes of its 25 hours.
     times = [f"2020-01-{2 + m // 1440:02}T{m // 60 % 24:02}:{m % 60:02}:00Z" for m in range(0, 1501, 5)]
     duties = [{"starts_at": start, "ends_at": end, "km": 16} for start, end in zip(times, times[1:])]
+    status, refusal = call(supervisor, "POST", f"/trams/{tram}/releases", {"duty": duties[0]})
+    assert status == 409 and refusal["code"] == "duty_too_early"
+
+    # Half of them are before the moves, so those have to be entered afterward.
+    must(mechanic, "POST", "/swaps/correction", {"reason": "a slip", "void": move_ids})
     releases = [must(supervisor, "POST", f"/trams/{tram}/releases", {"duty": duty})["id"] for duty in duties]
+    move_ids = [swap["id"] for swap in must(mechanic, "POST", "/swaps", {"swaps": moves})["swaps"]]
     assert [entry["release"] for entry in must(mechanic, "GET", "/reports/duties")["duties"]] == releases
 
     run = {"tram": tram, "started_at": times[0], "ended_at": times[-1], "km": 5000}
