@@ -61,6 +61,20 @@ test "a tram's duties may touch but not overlap, and that's judged before its fi
   })
 }
 
+test "a tram that comes in early can go out again, and that duty is checked" {
+  with_server(() => {
+    depot = new_depot()
+    _ = depot.swapped(SwapSent { on: "A", at: february(1) })
+    first = depot.release_for(day_duty(2, 140))
+    morning = RunSent { ..day_run(2, 900), ended_at: february(2, 10) }
+    _ = depot.logged(morning.settling([first.int_at("id")]))
+
+    expect is_refused(depot.release_for(DutySent { ..hours(14, 22), km: 100 }), 409, "not_fit")
+    expect depot.release_for(hours(14, 22)).status() == 201 and depot.pending("A") == 10
+    expect depot.mechanic.get("/trams/T1/releases").json_at("items.1") == first.body
+  })
+}
+
 test "a duty that's dated before the parts went on, or on a day that's logged, is refused" {
   with_server(() => {
     depot = new_depot()
