@@ -136,6 +136,20 @@ fn Model.outstanding(self) -> List<Int> {
   @duties.keys().filter(duty => not @runs.any((id, _) => @settles.get(id) == some(duty)))
 }
 
+fn Model.holds(self, id: Int, tram: Str, hour: Int) -> Bool {
+  settling = @runs.filter_map((run_id, run) => if @settles.get(run_id) == id { run } else { none })
+  @duties[id].is_during(tram, hour)
+    and (settling.is_empty() or settling.any(run => hour < run.start + run.length))
+}
+
+fn Model.is_free(self, duty: Run) -> Bool {
+  for hour in duty.start..duty.start + duty.length {
+    if @duties.any((id, _) => @holds(id, duty.place.tram, hour)) { return false }
+  }
+
+  true
+}
+
 fn Model.pending_in(self, tram: Str, hour: Int) -> Int {
   if @runs.any((_, run) => run.is_during(tram, hour)) { return 0 }
   planned = @outstanding().map(id => @duties[id])
@@ -336,7 +350,8 @@ fn Run.planned(self) -> DutySent {
 
 // `swap` names any part as the one that came off, and `replace` names the one that was there.
 // `settle` logs a run that names a duty, which is the planned one if none is given. `resettle` puts
-// the planned one in place of another run.
+// the planned one in place of another run. `turn_around` enters a run again so that it names a
+// duty, and releases its tram from the hour that it came in.
 type Step =
   | swap(Swap)
   | replace(place: Place, hour: Hour, on: Motor?)
@@ -348,6 +363,7 @@ type Step =
   | cancel(pick: u8)
   | settle(pick: u8, run: Run?)
   | resettle(run_pick: u8, duty_pick: u8)
+  | turn_around(run_pick: u8, duty_pick: u8, length: Length)
   | scrap(Motor)
 
 // No row has this id. It stands for a new row until the server has said whether it's accepted.
@@ -399,7 +415,7 @@ fn Model.change_runs(edit self, depot: Depot, voided: Int?, new: Run?, duty: Int
 
 fn Model.release(edit self, depot: Depot, duty: Run) {
   reply = depot.release_for(duty.planned(), duty.place.tram)
-  if @duties.any((_, other) => other.overlaps(duty)) {
+  if not @is_free(duty) {
     expect is_refused(reply, 409, "duty_overlaps")
     return
   }
@@ -471,6 +487,15 @@ fn Model.apply(edit self, depot: Depot, step: Step) {
     :resettle(run_pick, duty_pick) => if @pick_duty(duty_pick) is some(id)
         and not @runs.is_empty() {
       @change_runs(depot, @runs.keys()[run_pick % @runs.size], @duties[id], id)
+    }
+    :turn_around(run_pick, duty_pick, length) => if @pick_duty(duty_pick) is some(id)
+        and not @runs.is_empty() {
+      run_id = @runs.keys()[run_pick % @runs.size]
+      run = @runs[run_id]
+      @change_runs(depot, run_id, run, id)
+      if Hour.of(run.start + run.length) is some(start) {
+        @release(depot, Run { place: run.place, start, length, speed: :one_meter })
+      }
     }
     :scrap(motor) => @scrap(depot, motor)
   }
@@ -650,6 +675,28 @@ test "the server agrees with the model on duties that are split, settled and can
     ],
     :half,
   )
+}
+
+// T1 has a duty from 4 to 10, and a run that names it ends in it, with it or after it. An earlier
+// run names it too. Once the hours that are left are given out, each of those runs is voided.
+test "the server agrees with the model on the hours that a duty holds" {
+  set_time_limit(120s)
+  length = each(1, 3, 4, 5)
+  settling: List<Step> = [
+    :correct_part(:a, :double, none),
+    :void_run(0, none),
+    :settle(0, Run { place: :first_front, start: 6, length, speed: :slow }),
+    :settle(0, Run { place: :first_front, start: 3, length: 2, speed: :slow }),
+  ]
+  duties = [(5, 1), (6, 2), (9, 1), (7, 1), (8, 2), (10, 1), (2, 2)].map(
+    ((start, hours_long)) => Step.release(Run {
+      place: :first_front,
+      start,
+      length: hours_long,
+      speed: :slow,
+    })
+  )
+  compare(settling + duties + [:void_run(2, none)] + duties + [:void_run(2, none)] + duties, :half)
 }
 
 // T1 is out from 2 to 6 and from 6 to 7, and its run from 8 to 10 is void. Its front is filled
