@@ -20,7 +20,8 @@ None.
 9. The reports and a release always agree on a part's distances.
 10. A saved swap that isn't open never becomes open.
 11. A planned distance never enters a total, and no time counts as both run and pending.
-12. A tram's uncancelled duties never overlap.
+12. A duty is never granted for hours that another of its tram's holds, even if supervisors submit
+    together.
 13. A duty is outstanding exactly while it isn't cancelled and no run that isn't void names it.
 14. No tram is released with a scrapped part on it, even if a mechanic and a supervisor submit
     together. A part that's on a tram can't be scrapped, and no swap or correction leaves a scrapped
@@ -42,6 +43,8 @@ None.
 - Where a part's fitting and its unconfirmed period overlap on one tram, a duty in that time is
   pending twice, since that's what its run would add.
 - A duty that runs cover in full has nothing pending, but is outstanding until a run names it.
+- A settled duty never holds hours past its planned end, even if its run ends later. It does hold those
+  before and between its runs.
 - Several runs may name one duty. A run that only touches a duty doesn't overlap it.
 - A run shows `settles` even if it's empty, in the order given, with each id once. A replacement
   doesn't inherit it.

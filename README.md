@@ -105,8 +105,13 @@ distance. It may be past or future. **A release with no duty reserves nothing.**
 - A supervisor may cancel it while it's outstanding, and otherwise gets 409 `not_outstanding`. The
   release stays in the list, with `cancelled_by`, `cancelled_at` and `cancel_reason`.
 
+An outstanding duty *holds* all of its hours. A settled one holds them only until the latest end of the
+runs that settle it, so a tram that comes in early can go out again. A cancelled one holds none, and
+every release shows its duty as planned. Voiding or correcting a settling run can leave two duties
+holding the same hours. Both then stand, and each that's outstanding adds its own pending distance.
+
 A new duty is judged in this order, and then for fitness. If it's refused, nothing is saved.
-1. It gets 409 `duty_overlaps` if it overlaps an uncancelled duty of that tram's.
+1. It gets 409 `duty_overlaps` if it overlaps hours that another of that tram's holds.
 2. It gets 409 `duty_too_early` unless it has some time that's after every part now on the tram went
    on, and that none of the tram's runs covers. Void runs don't count. Saved duties aren't judged
    again. **Other wrong dates can't be caught,** and a duty is only checked as far as it's pending.
@@ -152,8 +157,10 @@ can't count a missing swap that no other swap reveals.
 - **Refusals.** A tram that fails that check gets 409. Its `obstacles` have exactly the expired,
   unconfirmed and insufficient parts and the empty required positions, and its `error` names each of
   those parts. A tram that passes is released. A request can still fail because it's invalid, its
-  duty overlaps another or is too early, the database fails or it runs out of time. Reading the duty
-  from the request, and deciding whether it overlaps another, are only tested.
+  duty overlaps held hours or is too early, the database fails or it runs out of time. Reading the duty
+  from the request is only tested.
+- **A duty's hours.** A duty is only saved if none of its tram's other duties holds a moment of it, and
+  is only refused as overlapping if one does. Finding when a duty's last run ended is only tested.
 - **A duty's date.** A duty is only saved if it has a moment that no run covers, by which every part on
   the tram had gone on. One that has such a moment isn't refused as too early.
 - **A tram's page** shows each of its positions, with the part that's there, its limit and its three
@@ -190,7 +197,8 @@ dispatcher, and releases, cancellations and scrappings for a supervisor. None ca
 ### Checked by the database, at every commit
 These hold whichever route writes, and src/database.stet has them.
 - A serial is in one position at a time, a position has one part at a time, a part's kind is its
-  position's, and neither a tram's runs nor its uncancelled duties overlap.
+  position's, and a tram's runs don't overlap.
+- A new duty has no hours that another of its tram's holds.
 - A part doesn't come off one position while it's in another, or off two at once. This is checked
   for each swap and fitting that's written, and not for those that are already stored.
 - The fittings are exactly those that follow from the swaps that aren't void. Each of those takes off

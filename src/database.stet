@@ -382,6 +382,27 @@ pub Migrations is db.Schema {
             and (fitting.removed_at is null or fitting.fitted_at >= scrapping.scrapped_at))
         """,
     ).ignorable(),
+    // A settled duty only holds its hours until its last run ends. This judges just the new duty,
+    // since voiding that run gives the hours back even if another duty has them by then.
+    db_rules.on_insert(
+      "new_duty_has_free_hours",
+      "release",
+      """
+        new.starts_at is null or not exists (select 1 from release other
+          where other.tram_id = new.tram_id and other.id <> new.id and other.cancelled_at is null
+            and other.starts_at > new.starts_at - interval '25 hours'
+            and other.starts_at < new.ends_at and new.starts_at < other.ends_at
+            and new.starts_at < coalesce(
+              (select max(run.ended_at) from settlement join run on run.id = settlement.run_id
+                where settlement.release_id = other.id and run.voided_at is null
+                  and settlement.tram_id = new.tram_id and run.tram_id = new.tram_id),
+              other.ends_at))
+        """,
+    ).ignorable(),
+    db.step(
+      "drop_duties_never_overlap",
+      "alter table release drop constraint duties_never_overlap",
+    ),
   ]
 }
 

@@ -3,7 +3,7 @@ import sql
 import server/scenarios
 import server/test_db
 import ./terms { Km }
-import ./scenes { Depot, SwapSent, day_duty, day_run, february, new_depot, with_server }
+import ./scenes { Depot, RunSent, SwapSent, day_duty, day_run, february, new_depot, with_server }
 
 with scenarios
 
@@ -301,7 +301,7 @@ test "the outstanding duties are just those that aren't settled or cancelled" {
       "update release set {cancelling()} where id = 1",
       add_outstanding(2, 1),
       "update run set voided_by = 3, voided_at = now(), void_reason = 'a slip' where id = 2",
-      add_duty(9),
+      add_duty(february(9, 21), february(9, 23)),
     ]
     for change in changes { expect broken_by([change]) == "outstanding_follows_duty" }
 
@@ -320,17 +320,45 @@ fn add_outstanding(release_id: Int, tram_id: Int) -> sql.Statement {
   "insert into outstanding values ({release_id}, {tram_id}, {february(3, 6)}, {february(3, 22)}, 10)"
 }
 
-fn add_duty(day: Int) -> sql.Statement {
+fn add_duty(starts_at: Moment, ends_at: Moment) -> sql.Statement {
   """
     insert into release (tram_id, released_by, released_at, starts_at, ends_at, km)
-    values (1, 4, now(), {february(day, 21)}, {february(day, 23)}, 10)
+    values (1, 4, now(), {starts_at}, {ends_at}, 10)
     """
 }
 
-test "a tram's duties can't overlap" {
+// Saves a duty for T1, as a route that made no checks would.
+fn grant(starts_at: Moment, ends_at: Moment) -> List<sql.Statement> {
+  [
+    add_duty(starts_at, ends_at),
+    """
+      insert into outstanding
+      select id, tram_id, starts_at, ends_at, km from release order by id desc limit 1
+      """,
+  ]
+}
+
+test "a new duty can't have hours that another of its tram's holds" {
   with_server(() => {
-    _ = depot_with_duties()
-    expect broken_by([add_duty(2)]) == "it already exists"
+    depot = depot_with_duties()
+    rule = "new_duty_has_free_hours"
+    expect broken_by(grant(february(2, 21), february(2, 23))) == rule
+    expect broken_by(grant(february(2, 5), february(2, 7))) == rule
+    expect broken_by(grant(february(2, 5), february(2, 6))) is none
+
+    _ = depot.cancel(1)
+    expect broken_by(grant(february(2, 21), february(2, 23))) is none
+
+    run = day_run(3, 10).settling([2])
+    _ = depot.logged(RunSent { ..copy run, ended_at: february(3, 8) })
+    last = depot.logged(RunSent { ..run, started_at: february(3, 9), ended_at: february(3, 12) })
+    expect broken_by(grant(february(3, 11), february(3, 13))) == rule
+    expect broken_by(grant(february(3, 12), february(3, 13))) is none
+    _ = depot.correct_run(last, none)
+    expect broken_by(grant(february(3, 8), february(3, 12))) is none
+
+    expect broken_by(grant(february(5), february(6, 1))) is none
+    expect broken_by(grant(february(6, 1) - 1us, february(6, 2))) == rule
   })
 }
 

@@ -15,18 +15,55 @@ pub data Duty is Json, Row { starts_at: Moment, ends_at: Moment, km: RunKm }
 
 fn Duty.planned(self) -> Run { Run { started_at: @starts_at, ended_at: @ends_at, km: @km } }
 
-// Fails with 409 if the tram has an uncancelled duty in those hours. Its duties don't overlap, so
-// only the last to start before this one ends can reach it.
-pub fn check_is_free(edit tx: Tx, tram: Tram, duty: Duty) {
-  latest = tx.one<Moment?>("""
-    select ends_at from {access.duties()}
-    where tram_id = {tram.id} and starts_at < {duty.ends_at} order by starts_at desc limit 1
-    """)
-  if latest is some(some(end)) and end > duty.starts_at { fail overlap() }
+// A duty that isn't cancelled. `came_in_at` is the latest end of the runs that settle it, and is
+// none while it's outstanding.
+data Granted is Row { duty: Duty, came_in_at: Moment? }
+
+spec fn Granted.holds(self, moment: Moment) -> Bool {
+  @duty.starts_at <= moment < @duty.ends_at
+    and if @came_in_at is some(end) { moment < end } else { true }
 }
 
-pub fn overlap() -> error.Error {
-  error.conflict("the tram already has a duty in those hours", "duty_overlaps")
+spec fn is_free(duty: Duty, others: [Granted]) -> Bool {
+  every other in others {
+    every moment: Moment {
+      not (duty.starts_at <= moment < duty.ends_at and other.holds(moment))
+    }
+  }
+}
+
+// Fails with 409 if another of the tram's duties holds any of those hours.
+pub fn check_is_free(edit tx: Tx, tram: Tram, duty: Duty) {
+  claim if succeeds {
+    last granted_during(tram: tram, duty: duty) returned others and is_free(duty, others)
+  }
+
+  claim if fails {
+    granted_during failed or (last granted_during returned others and not is_free(duty, others))
+  }
+
+  for other in granted_during(edit tx, tram, duty) {
+    from = max(duty.starts_at, other.duty.starts_at)
+    held_until = min(other.duty.ends_at, other.came_in_at else other.duty.ends_at)
+    if from < min(duty.ends_at, held_until) {
+      prove other.holds(from)
+      fail error.conflict("the tram already has a duty in those hours", "duty_overlaps")
+    }
+  }
+}
+
+// The limit on a duty's length keeps this from reading all of a tram's earlier duties.
+fn granted_during(edit tx: Tx, tram: Tram, duty: Duty) -> List<Granted> {
+  tx.all<Granted>("""
+    select release.starts_at, release.ends_at, release.km,
+      (select max(run.ended_at)
+        from {access.settlements()} join {access.runs()} on run.id = settlement.run_id
+        where settlement.release_id = release.id) as came_in_at
+    from {access.duties()}
+    where release.tram_id = {tram.id} and release.ends_at > {duty.starts_at}
+      and release.starts_at > {duty.starts_at - mileage.longest_run}
+      and release.starts_at < {duty.ends_at}
+    """)
 }
 
 // Whether some moment of the duty is in none of these runs, and before none of these fittings. That

@@ -75,6 +75,21 @@ test "a tram that comes in early can go out again, and that duty is checked" {
   })
 }
 
+test "a duty that's outstanding again holds all of its hours, beside the one that was given them" {
+  with_server(() => {
+    depot = new_depot()
+    _ = depot.swapped(SwapSent { on: "A", at: february(1) })
+    longest = DutySent { ..hours(0, 25), km: 250 }
+    first = depot.released_for(longest)
+    run = depot.logged(RunSent { ..day_run(2, 5), ended_at: february(2, 10), settles: [first] })
+    _ = depot.released_for(hours(10, 12))
+
+    expect depot.correct_run(run, none).status() == 200 and depot.pending("A") == 260
+    last_moment = DutySent { ..hours(25, 26), starts_at: longest.ends_at - 1us }
+    expect is_refused(depot.release_for(last_moment), 409, "duty_overlaps")
+  })
+}
+
 test "a duty that's dated before the parts went on, or on a day that's logged, is refused" {
   with_server(() => {
     depot = new_depot()

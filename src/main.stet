@@ -38,10 +38,12 @@ claim before releases.save(_, _, released, _, names) inside db.change {
     and releases.are_all_empty_in(names, mounts)
 }
 
-// Its duty, if it has one, has some time that's pending for every part on the tram.
+// Its duty, if it has one, is for hours that no other holds, and has some time that's pending for
+// every part on the tram.
 claim before releases.save(_, _, released, duty, _) inside db.change {
   if duty is some(wanted) {
-    duties.check_is_not_too_early(tram: released, duty: wanted) returned _
+    duties.check_is_free(tram: released, duty: wanted) returned _
+      and duties.check_is_not_too_early(tram: released, duty: wanted) returned _
   }
 }
 

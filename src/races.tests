@@ -360,6 +360,46 @@ test "when both of a duty's runs are voided at once, it's outstanding again" {
   })
 }
 
+test "when a settled duty's free hours are asked for twice at once, they're given once" {
+  set_time_limit(120s)
+  with_server(() => {
+    depot = depot_with_early_run()
+    (first, second) =
+      race(() => depot.release_for(afternoon(14)), () => depot.release_for(afternoon(15)))
+    expect [first, second].count(reply => reply.status() == 201) == 1
+    expect [first, second].count(reply => is_refused(reply, 409, "duty_overlaps")) == 1
+    expect depot.pending("A") == 10
+  })
+}
+
+test "a settling run can be voided as its duty's free hours are asked for" {
+  set_time_limit(120s)
+  with_server(() => {
+    depot = depot_with_early_run()
+    (voided, released) =
+      race(() => depot.correct_run(1, none), () => depot.release_for(afternoon(14)))
+    expect voided.status() == 200
+    if released.status() == 201 {
+      expect depot.pending("A") == 610
+    } else {
+      expect is_refused(released, 409, "duty_overlaps") and depot.pending("A") == 600
+    }
+  })
+}
+
+// T1 has a duty of 600 km from 06:00 to 22:00, which run 1 settles at 10:00.
+fn depot_with_early_run() -> Depot {
+  depot = new_depot()
+  _ = depot.swapped(SwapSent { on: "A", at: february(1) })
+  run = day_run(2, 45).settling([depot.released_for(day_duty(2, 600))])
+  _ = depot.logged(scenes.RunSent { ..run, ended_at: february(2, 10) })
+  depot
+}
+
+fn afternoon(start: Int) -> scenes.DutySent {
+  scenes.DutySent { ..day_duty(2, 10), starts_at: february(2, start) }
+}
+
 // ## Scrapping
 
 // T1 has no other part, so it can be released exactly if A ends up on it.

@@ -4,6 +4,7 @@ import sql { Row }
 import server/db { Page, Tx }
 import server/http { SignedIn }
 import server/owned
+import server/row
 import server/row_ids { Id }
 import server/verbs { Verbs }
 import ./access { Releases, Supervisor }
@@ -117,14 +118,13 @@ fn save(
   duty: Duty?,
   empty_positions: [Text],
 ) -> Release {
-  saved = tx.execute_one<ReleaseRow>("""
+  saved = row.required(tx.execute_one<ReleaseRow>("""
     insert into {access.releases_to_record(supervisor)}
       (tram_id, released_by, released_at, empty_positions, starts_at, ends_at, km)
     values ({tram.id}, {supervisor.id}, {Clock.now()}, {empty_positions}::text[],
       {duty?.starts_at}, {duty?.ends_at}, {duty?.km})
-    on conflict do nothing returning *
-    """)
-    else fail duties.overlap()
+    returning *
+    """))
   if duty is not none { duties.refresh(edit tx, [saved.release.id.value]) }
 
   saved.shown()
@@ -190,5 +190,5 @@ fn list_releases(
   tram = trams.find(edit tx, number)
   own = access.releases().where("tram_id = {tram.id}")
   page = tx.page<ReleaseRow>(own, "id desc", paging.page())
-  Page { items: page.items.map(row => row.shown()), next: page.next }
+  Page { items: page.items.map(each => each.shown()), next: page.next }
 }

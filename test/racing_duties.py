@@ -54,7 +54,15 @@ with running(PORT), running(PORT + 1):
         part = must(supervisor, "GET", f"/parts/{tram}")
         assert (part["total_km"], part["pending_km"]) == (total, 0), part
 
+    # Each tram then comes in early from a duty, and the rest of its hours are only given out once.
+    for tram in trams:
+        _, path, body = release(tram, 15, 0)
+        run = {"tram": tram, "started_at": "2020-01-15T06:00:00Z", "ended_at": "2020-01-15T10:00:00Z", "km": 0}
+        must(dispatcher, "POST", "/runs", {**run, "settles": [must(supervisor, "POST", path, body)["id"]]})
+        replies = race([(supervisor, path, {"duty": {**body["duty"], "starts_at": run["ended_at"]}})] * RACERS)
+        assert outcomes(replies) == ["201"] + ["duty_overlaps"] * (RACERS - 1), replies
+
     # Trams that are released together don't stand in each other's way.
     replies = race([release(tram, 20, 100) for tram in trams])
     assert outcomes(replies) == ["201"] * ROUNDS, replies
-    assert len(must(mechanic, "GET", "/reports/duties")["duties"]) == 2 * ROUNDS
+    assert len(must(mechanic, "GET", "/reports/duties")["duties"]) == 3 * ROUNDS
