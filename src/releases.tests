@@ -85,6 +85,16 @@ test "a release is recorded for its own tram, and a refusal records nothing" {
   })
 }
 
+test "a distance in the query is refused, and isn't taken for a release with no duty" {
+  with_server(() => {
+    depot = new_depot()
+    _ = depot.swapped(SwapSent { on: "A" })
+    refused = depot.supervisor.post("/trams/T1/releases?km=2000", "")
+    expect refused.status() == 400 and refused.text_at("field") == "km"
+    expect depot.mechanic.get("/trams/T1/releases").json_at("items") == "[]"
+  })
+}
+
 test "a release keeps the positions that were empty, whatever becomes of them" {
   with_server(() => {
     depot = new_depot()

@@ -35,6 +35,13 @@ test "the report counts a part's mileage on earlier trams, and puts the most wor
   })
 }
 
+test "a misspelled margin is refused, and isn't taken for the default" {
+  with_server(() => {
+    refused = new_depot().supervisor.get("/reports/near-limit?within=20000")
+    expect refused.status() == 400 and refused.text_at("field") == "within"
+  })
+}
+
 test "an expired part is in the report while it's on a tram, and not once it's on the shelf" {
   with_server(() => {
     depot = new_depot()
