@@ -3,7 +3,9 @@ import server/access_test { Customer }
 import server/request_search
 import server/scenarios { TestClient, anonymous }
 import server/test_db
-import ./scenes { Depot, SwapSent, admin, day_duty, day_run, february, hire, with_server }
+import ./scenes {
+  Depot, SwapSent, admin, day_duty, day_run, february, hire, is_refused, with_server,
+}
 
 with scenarios
 
@@ -35,15 +37,18 @@ const routes: List<(Str, Str, Str?)> = [
   ("GET", "/parts/A", none),
 ]
 
+fn all_roles(depot: Depot) -> List<(Text, TestClient)> {
+  [
+    ("admin", admin()),
+    ("mechanic", depot.mechanic),
+    ("dispatcher", depot.dispatcher),
+    ("supervisor", depot.supervisor),
+  ]
+}
+
 test "each route admits its own role, and no other" {
   with_server(() => {
-    depot = scenes.new_depot()
-    callers = [
-      ("admin", admin()),
-      ("mechanic", depot.mechanic),
-      ("dispatcher", depot.dispatcher),
-      ("supervisor", depot.supervisor),
-    ]
+    callers = all_roles(scenes.new_depot())
     for (method, path, allowed) in routes {
       expect anonymous().call(method, path, "").status() == 401
       for (role, client) in callers {
@@ -52,6 +57,49 @@ test "each route admits its own role, and no other" {
       }
     }
   })
+}
+
+// The query names that README.md gives, each with the routes that take it.
+fn is_taken(method: Str, path: Str, name: Str) -> Bool {
+  lists = [
+    "/accounts", "/trams", "/parts", "/trams/T1/swaps", "/trams/T1/runs", "/trams/T1/releases",
+  ]
+  match name {
+    "after" | "limit" => method == "GET" and lists.has(path)
+    "within_km" => path == "/reports/near-limit"
+    else => false
+  }
+}
+
+fn expect_name_is_judged(name: Str) {
+  with_server(() => {
+    callers = all_roles(scenes.new_depot())
+    query = "?{name.percent_encode()}={if name == "after" { "" } else { "1" }}"
+    for (method, path, allowed) in routes {
+      expect anonymous().call(method, path + query, "").status() == 401
+      for (role, client) in callers {
+        reply = client.call(method, path + query, "")
+        if allowed is some(only) and only != role {
+          expect reply.status() == 403
+        } else if is_taken(method, path, name) {
+          expect reply.status() == 200
+        } else {
+          expect is_refused(reply, 400, "unknown_name") and reply.text_at("field") == name
+        }
+      }
+    }
+  })
+}
+
+test "each route takes its own query names, and refuses the others once it has admitted the caller" {
+  expect_name_is_judged(each("after", "limit", "within_km", "Limit", "within_km ", "\{field}", ""))
+}
+
+type QueryName = Text where it.size <= 40
+
+test "each route refuses any query name that it doesn't take" (name: QueryName) {
+  set_time_limit(120s)
+  expect_name_is_judged(name)
 }
 
 // Sends most routes a request that works, for the searches below to start from. The whole depot
