@@ -74,4 +74,6 @@ None.
   No role outranks another.
 - A release ignores `Idempotency-Key`, and is checked afresh each time. So a retry may record two,
   or get `duty_overlaps` if it has a duty.
+- A query's names are matched exactly, so `Limit` is refused. The first unknown one is reported, ahead of
+  any fault in the body, and even on a retry with a key. `/healthz` ignores its query.
 - One request has at most 200 swaps or 200 positions.

@@ -43,7 +43,7 @@ is `motor`, `brake` or `wheel`.
 | Who | Route | Body, or what it shows |
 |-|-|-|
 | admin | `POST /accounts` | `name`, `role`. The reply has the token, which is shown once |
-| | `GET /accounts`, `POST` or `DELETE /accounts/:id/token` | Lists the accounts, or replaces or revokes a token |
+| | `GET /accounts`, `POST` or `DELETE /accounts/:id/token` | A page of the accounts, or replaces or revokes a token |
 | mechanic | `POST /parts` | `serial`, `kind`, `limit_km`, `prior_km?` |
 | | `POST /swaps` | `swaps`, each with `tram`, `position`, `off?`, `on?`, `at?`, `is_out_of_order?` |
 | | `POST /swaps/correction` | `reason`, `void` (swaps' ids), `replacements?` (swaps, each with its `at`) |
@@ -60,6 +60,11 @@ is `motor`, `brake` or `wheel`.
 | | `GET /parts/:serial` | Its total, each fitting's share of that, its `open_swaps` and its corrections |
 | | `GET /reports/duties` | The outstanding `duties`, by `starts_at` and then release |
 | | `GET /trams`, `/parts`, `/trams/:number/swaps`, `/runs` or `/releases` | A page of `items`. Pass its `next` as `?after=` |
+
+**Query names.** The near-limit report takes `within_km`. The six routes that give a page take `after`,
+and `limit`, which is the most items to send: 1 to 100, and 100 if it's left out. No route takes any
+other name. One that's sent gets 400 `unknown_name`, with that name in `field`, and nothing is saved.
+Any 401 or 403 comes first.
 
 A refusal has an `error` in words, and most have a `code`. To retry a write safely, send it with an
 `Idempotency-Key` header.
@@ -193,6 +198,7 @@ can't count a missing swap that no other swap reveals.
 ### Checked by the compiler
 Code can only write swaps or fittings for a caller who's a mechanic, runs and what they settle for a
 dispatcher, and releases, cancellations and scrappings for a supervisor. None can truncate a table.
+No route can take the library's plain signed-in caller, which would skip the check of its query.
 
 ### Checked by the database, at every commit
 These hold whichever route writes, and src/database.stet has them.
@@ -221,6 +227,7 @@ These hold whichever route writes, and src/database.stet has them.
   swap never becomes open.
 - That a correction saves the right replacement, caller and reason; the other refusals; and
   retries.
+- That each route takes its own query names and refuses the rest.
 - Races, including that supervisors who submit together can't promise a part's life twice. Swaps,
   runs, corrections, releases, cancellations and scrappings race in simulation, and through two real
   copies.

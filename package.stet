@@ -12,3 +12,6 @@ limits src/main.stet
   only src/releases may use src/access.releases_to_record, src/access.releases_to_cancel
   only src/duties may use src/access.outstanding_to_refresh
   nobody may use db.unchecked
+
+  // A route takes one of src/access's callers, since those check the query's names.
+  nobody may use http.SignedIn.admit

@@ -10,9 +10,11 @@ import server/http { SignedIn }
 import server/row_ids
 import server/tables
 import server/verbs
+import ./queries
 
 // ## Callers
 // No role outranks another, so each has a caller's type of its own, and admits that role alone.
+// Each also checks the query's names, so that no route can leave that out or do it before a 403.
 
 pub type Role = mechanic | dispatcher | supervisor | admin
 pub Role is Json
@@ -22,25 +24,38 @@ fn other_roles(role: Role) -> List<Str> {
   Role.all.filter(other => other != role).map(other => other.name)
 }
 
+pub data Incoming { request: http.Request }
+
 // Returns the caller's account id, if they have this role.
-fn account_with_role(caller: SignedIn<Text>, role: Role) -> Int {
+fn let_in(caller: SignedIn<Text>, role: Role, request: http.Request) -> Int {
   claim if succeeds { caller.role == Int(role) }
 
   if caller.role != Int(role) {
     fail error.forbidden("that isn't for your role", "wrong_role")
   }
 
+  queries.check_names(request)
   caller.id.to_int() else panic("sign_in gives an account's number")
+}
+
+pub check AnyRole {}
+
+pub AnyRole is verbs.Caller<Text> {
+  checks = []
+  fn admit(take _by: SignedIn<Text>, given: Incoming, edit _tx: verbs.NoDatabase) -> AnyRole {
+    queries.check_names(given.request)
+    AnyRole {}
+  }
 }
 
 pub check Supervisor { pub readonly id: Int }
 
 pub Supervisor is verbs.Caller<Text> {
   checks = other_roles(:supervisor)
-  fn admit(take by: SignedIn<Text>, _given: (), edit _tx: verbs.NoDatabase) -> Supervisor {
+  fn admit(take by: SignedIn<Text>, given: Incoming, edit _tx: verbs.NoDatabase) -> Supervisor {
     claim if succeeds { (old by).role == Int(Role.supervisor) }
 
-    Supervisor { id: account_with_role(by, :supervisor) }
+    Supervisor { id: let_in(by, :supervisor, given.request) }
   }
 }
 
@@ -48,10 +63,10 @@ pub check Mechanic { pub readonly id: Int }
 
 pub Mechanic is verbs.Caller<Text> {
   checks = other_roles(:mechanic)
-  fn admit(take by: SignedIn<Text>, _given: (), edit _tx: verbs.NoDatabase) -> Mechanic {
+  fn admit(take by: SignedIn<Text>, given: Incoming, edit _tx: verbs.NoDatabase) -> Mechanic {
     claim if succeeds { (old by).role == Int(Role.mechanic) }
 
-    Mechanic { id: account_with_role(by, :mechanic) }
+    Mechanic { id: let_in(by, :mechanic, given.request) }
   }
 }
 
@@ -59,10 +74,10 @@ pub check Dispatcher { pub readonly id: Int }
 
 pub Dispatcher is verbs.Caller<Text> {
   checks = other_roles(:dispatcher)
-  fn admit(take by: SignedIn<Text>, _given: (), edit _tx: verbs.NoDatabase) -> Dispatcher {
+  fn admit(take by: SignedIn<Text>, given: Incoming, edit _tx: verbs.NoDatabase) -> Dispatcher {
     claim if succeeds { (old by).role == Int(Role.dispatcher) }
 
-    Dispatcher { id: account_with_role(by, :dispatcher) }
+    Dispatcher { id: let_in(by, :dispatcher, given.request) }
   }
 }
 
@@ -70,10 +85,10 @@ pub check Admin { pub readonly id: Int }
 
 pub Admin is verbs.Caller<Text> {
   checks = other_roles(:admin)
-  fn admit(take by: SignedIn<Text>, _given: (), edit _tx: verbs.NoDatabase) -> Admin {
+  fn admit(take by: SignedIn<Text>, given: Incoming, edit _tx: verbs.NoDatabase) -> Admin {
     claim if succeeds { (old by).role == Int(Role.admin) }
 
-    Admin { id: account_with_role(by, :admin) }
+    Admin { id: let_in(by, :admin, given.request) }
   }
 }
 

@@ -2,9 +2,9 @@
 import json { Json }
 import sql { Row }
 import server/db { Tx }
-import server/http { SignedIn }
+import server/http
 import server/verbs { Verbs }
-import ./access
+import ./access { AnyRole }
 import ./duties { Booking, Duty }
 import ./fitness { FittedPart, Mount, Obstacles }
 import ./parts { Part }
@@ -190,7 +190,7 @@ data TramShown is Json {
   positions: List<Mount>,
 }
 
-fn show_tram(_: SignedIn<Text>, edit tx: Tx, number: Label) -> TramShown {
+fn show_tram(_: AnyRole, edit tx: Tx, number: Label) -> TramShown {
   // It says that the tram can be released exactly when a release with no duty would be granted.
   claim if succeeds {
     last trams.find(number: number) returned tram

@@ -102,6 +102,25 @@ test "each route refuses any query name that it doesn't take" (name: QueryName) 
   expect_name_is_judged(name)
 }
 
+test "a query is judged however it's written, and before a repeat's key" {
+  with_server(() => {
+    depot = scenes.new_depot()
+    for query in ["?", "?&", "?l%69mit=1&"] {
+      expect depot.mechanic.get("/parts{query}").status() == 200
+    }
+
+    expect depot.mechanic.call("HEAD", "/parts?limit=1", "").status() == 200
+    expect depot.mechanic.get("/parts?limit=1&afer&x=2").text_at("field") == "afer"
+
+    keyed = depot.mechanic.with_header("idempotency-key", "once")
+    part = `{"serial":"D","kind":"motor","limit_km":1000}`
+    expect keyed.post("/parts?prior_km=900", part).text_at("field") == "prior_km"
+    expect keyed.get("/parts/D").status() == 404
+    expect keyed.post("/parts", part).status() == 201
+    expect keyed.post("/parts?prior_km=900", part).text_at("field") == "prior_km"
+  })
+}
+
 // Sends most routes a request that works, for the searches below to start from. The whole depot
 // shares its data, so a "customer" is just a crew.
 fn set_up_crew(name: Str) -> Customer {

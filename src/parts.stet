@@ -4,12 +4,12 @@ import format { Flat }
 import json { Json }
 import sql { Row }
 import server/db { Page, Tx }
-import server/http { Created, SignedIn }
+import server/http { Created }
 import server/owned
 import server/row
 import server/row_ids { Id }
 import server/verbs { Verbs }
-import ./access { Mechanic, Parts, Supervisor }
+import ./access { AnyRole, Mechanic, Parts, Supervisor }
 import ./fittings
 import ./refusals
 import ./terms { Kind, Km, Reason, Serial }
@@ -69,7 +69,7 @@ fn add_part(mechanic: Mechanic, edit tx: Tx, new: NewPart) -> Created<Part> {
   Created(part)
 }
 
-fn list_parts(_: SignedIn<Text>, paging: owned.Wanted<100>) -> Page<Entry> {
+fn list_parts(_: AnyRole, paging: owned.Wanted<100>) -> Page<Entry> {
   db.page<Entry>(entries(), "serial, id", paging.page())
 }
 

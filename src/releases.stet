@@ -2,12 +2,12 @@
 import json { Json }
 import sql { Row }
 import server/db { Page, Tx }
-import server/http { SignedIn }
+import server/http
 import server/owned
 import server/row
 import server/row_ids { Id }
 import server/verbs { Verbs }
-import ./access { Releases, Supervisor }
+import ./access { AnyRole, Releases, Supervisor }
 import ./duties { Duty }
 import ./fitness { Mount, Obstacles, WornPart }
 import ./inspection
@@ -182,7 +182,7 @@ fn cancel(supervisor: Supervisor, edit tx: Tx, id: Int, cancellation: Cancellati
 }
 
 fn list_releases(
-  _: SignedIn<Text>,
+  _: AnyRole,
   edit tx: Tx,
   number: Label,
   paging: owned.Wanted<100>,

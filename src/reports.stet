@@ -2,9 +2,9 @@
 import json { Json }
 import sql { Row }
 import server/db { Tx }
-import server/http { SignedIn }
+import server/http
 import server/verbs { Verbs }
-import ./access { Supervisor }
+import ./access { AnyRole, Supervisor }
 import ./duties { Duty }
 import ./fitness { Obstacles, WornPart }
 import ./inspection { Inspected }
@@ -98,7 +98,7 @@ data BoardEntry is Json {
 
 data Board is Json { duties: List<BoardEntry> }
 
-fn duty_board(_: SignedIn<Text>, edit tx: Tx) -> Board {
+fn duty_board(_: AnyRole, edit tx: Tx) -> Board {
   // It has each duty that was read, with the verdict that its tram's page would give.
   claim if succeeds {
     last all_outstanding returned unlogged

@@ -4,12 +4,12 @@ import error
 import json { Json }
 import sql { Row }
 import server/db { Page, Tx }
-import server/http { Created, SignedIn }
+import server/http { Created }
 import server/owned
 import server/row
 import server/row_ids { Id }
 import server/verbs { Verbs }
-import ./access { Dispatcher, Runs }
+import ./access { AnyRole, Dispatcher, Runs }
 import ./duties
 import ./mileage { RunKm }
 import ./refusals
@@ -106,12 +106,7 @@ fn with_id(edit tx: Tx, id: Int) -> LoggedRun {
   )
 }
 
-fn list_runs(
-  _: SignedIn<Text>,
-  edit tx: Tx,
-  number: Label,
-  paging: owned.Wanted<100>,
-) -> Page<LoggedRun> {
+fn list_runs(_: AnyRole, edit tx: Tx, number: Label, paging: owned.Wanted<100>) -> Page<LoggedRun> {
   tram = trams.find(edit tx, number)
   tx.page<LoggedRun>(
     with_settles(access.run_history().where("tram_id = {tram.id}")),

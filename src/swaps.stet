@@ -3,12 +3,12 @@ import error
 import json { Json }
 import sql { Row }
 import server/db { Page, Tx }
-import server/http { Created, SignedIn }
+import server/http { Created }
 import server/owned
 import server/row
 import server/row_ids { Id }
 import server/verbs { Verbs }
-import ./access { Mechanic, Swaps }
+import ./access { AnyRole, Mechanic, Swaps }
 import ./fittings
 import ./parts
 import ./refusals
@@ -151,12 +151,7 @@ fn with_ids(edit tx: Tx, ids: [Int]) -> List<Swap> {
   tx.all<Swap>("select * from {named_swaps()} where id = any({ids}) order by id")
 }
 
-fn list_swaps(
-  _: SignedIn<Text>,
-  edit tx: Tx,
-  number: Label,
-  paging: owned.Wanted<100>,
-) -> Page<Swap> {
+fn list_swaps(_: AnyRole, edit tx: Tx, number: Label, paging: owned.Wanted<100>) -> Page<Swap> {
   tram = trams.find(edit tx, number)
   tx.page<Swap>(named_swaps().where("tram = {tram.number}"), "at desc, id desc", paging.page())
 }

@@ -3,9 +3,9 @@
 import json { Json }
 import sql { Row }
 import server/db { Tx }
-import server/http { SignedIn }
+import server/http
 import server/verbs { Verbs }
-import ./access
+import ./access { AnyRole }
 import ./duties { Booking }
 import ./fitness { OpenSwap }
 import ./mileage { Run, RunKm }
@@ -240,7 +240,7 @@ data PartShown is Json {
   corrections: List<PastCorrection>,
 }
 
-fn show_part(_: SignedIn<Text>, edit tx: Tx, serial: http.WithSlashes) -> PartShown {
+fn show_part(_: AnyRole, edit tx: Tx, serial: http.WithSlashes) -> PartShown {
   // The total is this part's, and it's made up of the fittings that are shown.
   claim if succeeds {
     last parts.find(serial: serial.text) returned part

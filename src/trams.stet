@@ -3,12 +3,12 @@ import error
 import json { Json }
 import sql { Row }
 import server/db { Page, Tx }
-import server/http { Created, SignedIn }
+import server/http { Created }
 import server/owned
 import server/row
 import server/row_ids { Id }
 import server/verbs { Verbs }
-import ./access { Positions, Supervisor, Trams }
+import ./access { AnyRole, Positions, Supervisor, Trams }
 import ./refusals
 import ./terms { Kind, Label }
 
@@ -59,7 +59,7 @@ fn add_tram(supervisor: Supervisor, edit tx: Tx, new: NewTram) -> Created<Tram> 
   Created(tram)
 }
 
-fn list_trams(_: SignedIn<Text>, paging: owned.Wanted<100>) -> Page<Tram> {
+fn list_trams(_: AnyRole, paging: owned.Wanted<100>) -> Page<Tram> {
   db.page<Tram>(access.trams(), "number, id", paging.page())
 }
 
