@@ -226,3 +226,16 @@ test "a mark on a swap that isn't open makes no difference to what's refused" {
       == refusal_of(depot, change, "T2", ["X", "Y", "Z"], is_marked: false)
   })
 }
+
+test "a marked swap that's sent twice leaves no open swap once the missing one is entered" {
+  with_server(() => {
+    depot = brake_depot()
+    swap = SwapSent { off: "W", on: "H", is_out_of_order: true }
+    first = depot.swapped(swap)
+    expect is_refused(depot.swap(swap), 409, "repeated_swap")
+    expect open_swap_ids(depot, "W") == [first]
+
+    _ = depot.swapped(SwapSent { on: "W", at: may(1) })
+    expect open_swap_ids(depot, "W").is_empty()
+  })
+}
