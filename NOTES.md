@@ -58,6 +58,8 @@ None.
 - A swap can't be in the future, and a run can't end there.
 - Two swaps at one position can't have the same time. A part may come off one position and go on
   another at the same time.
+- A marked swap with no `at` is compared with the saved swap that happened last at its position, and not
+  with the others in its own request.
 - A part can't be fitted or taken off while the records have it elsewhere, even by a swap that's out
   of order. Its removal from there has to be entered first, or in the same request.
 - A swap at the very moment that its part was scrapped counts as after it.

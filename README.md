@@ -78,6 +78,11 @@ the one before it put on. If an earlier swap at that position is still to be ent
 `is_out_of_order`, and the earlier one will fit in when it comes. If the records have the part that
 you took off on another tram, enter its removal from that one first, or in the same request.
 
+A marked swap with no `at` gets 409 `repeated_swap`, with its `tram` and `position`, if its `off` and
+`on`, given or left out, both match those of that position's latest swap that isn't void. Nothing in
+that request is saved, though a retry with a key still gets the first reply. **To enter the same swap
+again on purpose, give its `at`.**
+
 **Open swaps.** A swap that isn't void is *open* while its `off` isn't what the position held just
 before. The records can't say when that part went on, so the service assumes the worst. A part's
 `unconfirmed_km` is the sum, over the open swaps that take it off, of what it would have earned there
@@ -227,6 +232,7 @@ These hold whichever route writes, and src/database.stet has them.
   swap never becomes open.
 - That a correction saves the right replacement, caller and reason; the other refusals; and
   retries.
+- That a marked swap which is sent again is refused, even if both are sent together.
 - That each route takes its own query names and refuses the rest.
 - Races, including that supervisors who submit together can't promise a part's life twice. Swaps,
   runs, corrections, releases, cancellations and scrappings race in simulation, and through two real

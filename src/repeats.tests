@@ -1,5 +1,6 @@
 // Swaps that are sent again, with no key.
 import json { Json }
+import tasks
 import server/scenarios
 import ./scenes { Depot, SwapSent, february, is_refused, new_depot, with_server }
 
@@ -80,5 +81,51 @@ test "sending a swap again never opens another, and only a repeat is refused as 
         }
       }
     }
+  })
+}
+
+fn marked() -> SwapSent { SwapSent { off: "A", on: "B", is_out_of_order: true } }
+
+test "a request with a repeat in it saves nothing, in whatever order it has its swaps" {
+  with_server(() => {
+    depot = new_depot()
+    _ = depot.swapped(marked())
+    other = each(
+      SwapSent { position: "rear", on: "C" },
+      SwapSent { off: "B", on: "A", at: saved_swaps(depot)[0].at + 1ms },
+    )
+    refused = depot.swap_all(each([other, marked()], [marked(), other]))
+    expect is_refused(refused, 409, "repeated_swap") and saved_swaps(depot).size == 1
+    expect refused.text_at("tram") == "T1" and refused.text_at("position") == "front"
+  })
+}
+
+test "a swap is compared with the one that happened last, and not the one that was entered last" {
+  with_server(() => {
+    depot = new_depot()
+    first = depot.swapped(marked())
+    _ = depot.swapped(SwapSent { on: "A", at: february(1) })
+    expect is_refused(depot.swap(marked()), 409, "repeated_swap")
+
+    _ = depot.correct_swaps([first], [])
+    expect depot.swap(marked()).status() == 201
+  })
+}
+
+test "a marked swap that's retried with its key gets the first reply" {
+  with_server(() => {
+    mechanic = new_depot().mechanic.with_header("idempotency-key", "sheet 1")
+    first = scenes.send_swaps(mechanic, [marked()])
+    second = scenes.send_swaps(mechanic, [marked()])
+    expect second.status() == 201 and second.body == first.body
+  })
+}
+
+test "when a marked swap is sent twice at once, it's saved once" {
+  with_server(() => {
+    depot = new_depot()
+    replies = simulate(only: [], () => tasks.map_index(2, _ => depot.swap(marked())))
+    expect replies.count(reply => is_refused(reply, 409, "repeated_swap")) == 1
+    expect saved_swaps(depot).size == 1
   })
 }

@@ -92,13 +92,16 @@ fn record(
   take also_changed: Set<Int>,
 ) -> List<Swap> {
   now = Clock.now().round_down(1ms)
-  var ids = List<Int>(), position_ids = also_changed
+  var ids = List<Int>(), may_repeat = List<Int>(), position_ids = also_changed
   for swap in swaps {
     position = trams.find_position(edit tx, swap.tram, swap.position)
-    ids.push(insert(mechanic, edit tx, position, swap, now))
+    id = insert(mechanic, edit tx, position, swap, now)
+    ids.push(id)
+    if swap.is_out_of_order and swap.at is none { may_repeat.push(id) }
     position_ids.add(position.id.value)
   }
 
+  check_repeats(edit tx, may_repeat, new_ids: ids)
   fittings.rebuild(mechanic, edit tx, position_ids, ids)
   fittings.check_removals(edit tx, ids)
   with_ids(edit tx, ids)
@@ -121,6 +124,31 @@ fn insert(mechanic: Mechanic, edit tx: Tx, position: Position, new: NewSwap, now
     values ({position.id}, {at}, {off}, {on}, {new.is_out_of_order}, {mechanic.id}, {now})
     returning id
     """))
+}
+
+// A marked swap with no time would fit in again each time that it's sent. This fails with 409 if
+// one of `ids` has the same parts as what was its position's latest swap before `new_ids` were
+// added.
+fn check_repeats(edit tx: Tx, ids: [Int], new_ids: [Int]) {
+  if ids.is_empty() { return }
+
+  id = tx.one<Int>("""
+    select swap.id
+    from {access.swaps()} cross join lateral (
+      select saved.off_part_id, saved.on_part_id from {access.swaps()} saved
+      where saved.position_id = swap.position_id and saved.id <> all({new_ids})
+      order by saved.happened_at desc limit 1) latest
+    where swap.id = any({ids})
+      and (swap.off_part_id, swap.on_part_id) is not distinct from (latest.off_part_id, latest.on_part_id)
+    order by swap.id limit 1
+    """)
+    else return
+  repeat = with_ids(edit tx, [id])[0]
+  fail refusals.conflict(
+    "repeated_swap",
+    `That's already the latest swap at {position} on tram {tram}. To enter it again, give its time.`,
+    [("tram", repeat.tram), ("position", repeat.position)],
+  )
 }
 
 fn part_for(edit tx: Tx, position: Position, serial: Serial?) -> Int? {

@@ -77,8 +77,11 @@ with running():
     assert status == 409 and sorted(part["serial"] for part in unconfirmed) == sorted(serials)
     assert all(part["unconfirmed_km"] == 2500 and len(part["open_swaps"]) == 1 for part in unconfirmed)
 
-    removals = [{"tram": tram, "position": move["position"], "off": move["on"]} for move in moves]
+    removals = [{"tram": tram, "position": move["position"], "off": move["on"], "is_out_of_order": True}
+                for move in moves]
     must(mechanic, "POST", "/swaps", {"swaps": removals})
+    status, refusal = call(mechanic, "POST", "/swaps", {"swaps": removals})
+    assert status == 409 and refusal["code"] == "repeated_swap"
     for name in names:
         must(supervisor, "PUT", f"/trams/{tram}/positions/{name}", {"kind": "wheel", "is_required": False})
     assert must(supervisor, "POST", f"/trams/{tram}/releases")["empty_positions"] == names
