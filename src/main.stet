@@ -47,6 +47,11 @@ claim before releases.save(_, _, released, duty, _) inside db.change {
   }
 }
 
+// A time is refused as being in the future exactly if it's after the clock's latest reading.
+claim before refusals.check_has_passed(time, now, _) inside db.change {
+  last Clock.now returned clock and (time > now) == (time > clock)
+}
+
 fn add_routes(edit router: http.Router<Text>) {
   accounts.add_routes(edit router)
   trams.add_routes(edit router)

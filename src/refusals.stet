@@ -23,3 +23,9 @@ pub fn conflict(code: Literal, sentence: Literal, values: [(Text, Text)] = []) -
 pub fn unknown(code: Literal, sentence: Literal, values: [(Text, Text)]) -> error.Error {
   error.with_sentence(error.new(404, code: "{code}"), sentence, values)
 }
+
+pub fn check_has_passed(time: Moment, now: Moment, if_not: Literal) {
+  claim fails == (time > now)
+
+  if time > now { fail error.bad_request("{if_not}", "in_the_future") }
+}

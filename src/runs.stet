@@ -54,9 +54,7 @@ fn insert(dispatcher: Dispatcher, edit tx: Tx, new: NewRun) -> LoggedRun {
   }
 
   now = Clock.now()
-  if new.ended_at > now {
-    fail error.bad_request("a run can't end in the future", "in_the_future")
-  }
+  refusals.check_has_passed(new.ended_at, now, "a run can't end in the future")
 
   tram = trams.find(edit tx, new.tram)
   id = tx.execute_one<Int>("""

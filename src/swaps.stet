@@ -112,9 +112,7 @@ fn insert(mechanic: Mechanic, edit tx: Tx, position: Position, new: NewSwap, now
 
   // So the part that a position's last swap put on is the one that's there now.
   at = new.at else now
-  if at > now {
-    fail error.bad_request("a swap can't be in the future", "in_the_future")
-  }
+  refusals.check_has_passed(at, now, "a swap can't be in the future")
 
   off = part_for(edit tx, position, new.off)
   on = part_for(edit tx, position, new.on)
