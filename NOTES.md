@@ -28,6 +28,7 @@ None.
     part on one.
 15. Scrapping is never undone, and the part's serial stays taken.
 16. A granted duty has some time that's pending for every part then on the tram.
+17. No time that has already passed is refused as being in the future.
 
 ## Other rules
 - A part has used up its life when its total reaches its limit, and not only when it passes it.
@@ -55,7 +56,10 @@ None.
 - A swap with no `off` is open if its position held a part, but adds to no unconfirmed distance.
 - A swap that fits an expired part is recorded, and so is a run by a tram that wasn't released,
   since both have happened.
-- A swap can't be in the future, and a run can't end there.
+- A swap can't be in the future, and a run can't end there. That goes by the server's clock, to the
+  microsecond, with no allowance for a client's that's fast.
+- A swap with no `at` gets the current millisecond, or microsecond if that's needed to put it after
+  another in its request.
 - Two swaps at one position can't have the same time. A part may come off one position and go on
   another at the same time.
 - A marked swap with no `at` is compared with the saved swap that happened last at its position, and not

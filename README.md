@@ -188,6 +188,8 @@ can't count a missing swap that no other swap reveals.
   planned run. None of it is in a total.
 - **Fittings.** A part that a swap puts on is fitted until that position's next swap, so a position
   never holds two parts. That a serial is never in two positions isn't proved, but the database checks it.
+- **The future.** A swap or a run is only refused as being in the future if its time is after the
+  server's clock, as read during that request.
 - **Scrapped parts.** No swap or correction can put a scrapped part on a tram and leave it there. A late
   entry can still show it on one in the past, even for a time after it was scrapped. That no tram is
   released with a scrapped part isn't proved: a release doesn't look for them, and relies on the

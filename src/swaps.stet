@@ -91,7 +91,7 @@ fn record(
   swaps: [NewSwap],
   take also_changed: Set<Int>,
 ) -> List<Swap> {
-  now = Clock.now().round_down(1ms)
+  now = now_for(swaps)
   var ids = List<Int>(), may_repeat = List<Int>(), position_ids = also_changed
   for swap in swaps {
     position = trams.find_position(edit tx, swap.tram, swap.position)
@@ -105,6 +105,18 @@ fn record(
   fittings.rebuild(mechanic, edit tx, position_ids, ids)
   fittings.check_removals(edit tx, ids)
   with_ids(edit tx, ids)
+}
+
+// A swap with no time gets this one. It's a whole millisecond, which any client can send back
+// exactly, unless one of the swaps is later than that.
+fn now_for(swaps: [NewSwap]) -> Moment {
+  claim last Clock.now returned clock and result <= clock and every swap in swaps {
+    if swap.at is some(at) and at <= clock { at <= result }
+  }
+
+  exact = Clock.now()
+  rounded = exact.round_down(1ms)
+  if swaps.any(swap => swap.at is some(at) and at > rounded) { exact } else { rounded }
 }
 
 fn insert(mechanic: Mechanic, edit tx: Tx, position: Position, new: NewSwap, now: Moment) -> Int {
