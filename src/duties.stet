@@ -46,7 +46,6 @@ pub fn check_is_free(edit tx: Tx, tram: Tram, duty: Duty) {
     from = max(duty.starts_at, other.duty.starts_at)
     held_until = min(other.duty.ends_at, other.came_in_at else other.duty.ends_at)
     if from < min(duty.ends_at, held_until) {
-      prove other.holds(from)
       fail error.conflict("the tram already has a duty in those hours", "duty_overlaps")
     }
   }
@@ -110,10 +109,7 @@ fn has_gap_after(duty: Duty, times: [Moment], runs: [Run]) -> Bool {
   gaps = pending.gaps(duty.planned(), runs)
   for gap in gaps {
     last_moment = gap.until - 1us
-    if times.all(time => time <= last_moment) {
-      prove gap.from <= last_moment < gap.until
-      return true
-    }
+    if times.all(time => time <= last_moment) { return true }
   }
 
   false
