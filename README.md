@@ -170,9 +170,11 @@ can't count a missing swap that no other swap reveals.
   duty overlaps held hours or is too early, the database fails or it runs out of time. Reading the duty
   from the request is only tested.
 - **A duty's hours.** A duty is only saved if none of its tram's other duties holds a moment of it, and
-  is only refused as overlapping if one does. Finding when a duty's last run ended is only tested.
+  is only refused as overlapping if one does. Finding those duties, and when their last runs ended, is
+  only tested.
 - **A duty's date.** A duty is only saved if it has a moment that no run covers, by which every part on
-  the tram had gone on. One that has such a moment isn't refused as too early.
+  the tram had gone on. One that has such a moment isn't refused as too early. Finding the runs, and
+  when the parts went on, is only tested.
 - **A tram's page** shows each of its positions, with the part that's there, its limit and its three
   distances. It gives the verdict and obstacles that a release with no duty would.
 - **Totals.** A part's total is its prior distance, plus its share of its trams' runs during each of its
@@ -242,8 +244,8 @@ These hold whichever route writes, and src/database.stet has them.
 
 The server is compared with a plain model, over generated late entries and corrections of swaps, runs
 and parts, over duties that are settled and cancelled, and over parts that are scrapped. That covers
-totals, open swaps, pending distance, releases and both reports. The queries that find runs are also
-tried at each boundary, and each of the database's rules is sent writes that break it.
+totals, open swaps, pending distance, held hours, releases and both reports. The queries that find runs
+are also tried at each boundary, and each of the database's rules is sent writes that break it.
 
 slow/full_depot.py times 200 trams and 4,000 parts with ten years of history, a settled duty for every
 run and three outstanding for each tram. There, on four cores, a release took about 20 ms and each
